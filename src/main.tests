@@ -14,6 +14,15 @@ fn log_in(name: Str) -> TestClient {
     .with_login(anonymous().post("/login", "name={name}&password={name}+password", :form))
 }
 
+fn member_json(name: Str, role: Role) -> Text {
+  json.object().put("name", name).put("password", "{name} password").put("role", role.name).finish()
+}
+
+fn hire(name: Str, role: Role = :analyst) -> TestClient {
+  expect log_in("chief").post("/members", member_json(name, role)).status() == 201
+  log_in(name)
+}
+
 // The sample event, with its first `station_count` stations.
 fn event_json(station_count: Size = samples.stations.size) -> Text {
   stations = samples.stations.first_items(station_count).map(station => {
@@ -59,11 +68,62 @@ test "an event that makes no sense is refused, and the reply names the field" wi
   })
 }
 
+test "only a seismologist enters events and adds accounts, and none above their own role"
+    with scenarios {
+  with_server(() => {
+    (ann, sam) = (hire("ann"), hire("sam", :seismologist))
+    expect ann.post("/events", event_json()).status() == 403
+    expect ann.post("/members", member_json("bo", :analyst)).status() == 403
+    expect sam.post("/events", event_json()).status() == 201
+    expect sam.post("/members", member_json("bo", :admin)).status() == 403
+    expect sam.post("/members", member_json("bo", :analyst)).status() == 201
+    expect sam.post("/members", member_json("Bo", :analyst)).status() == 409
+  })
+}
+
+test "a disabled account is shut out until it's enabled again" with scenarios {
+  with_server(() => {
+    (ann, sam, chief) = (hire("ann"), hire("sam", :seismologist), log_in("chief"))
+    expect sam.put("/members/chief/access", `{"enabled":false}`).status() == 403
+    expect sam.put("/members/ann/access", `{"enabled":false}`).status() == 204
+    expect ann.post("/logout", "").status() == 401
+    expect sam.put("/members/ann/access", `{"enabled":true}`).status() == 204
+    expect log_in("ann").post("/logout", "").status() == 204
+
+    expect chief.put("/members/sam/access", `{"enabled":false}`).status() == 204
+    expect sam.post("/events", event_json()).status() == 401
+  })
+}
+
+test "an account that's named by an email address can be disabled too" with scenarios {
+  with_server(() => {
+    _ = hire("ann@example.ca")
+    expect log_in("chief").put("/members/ann@example.ca/access", `{"enabled":false}`).status()
+      == 204
+    expect log_in("chief").post("/members", member_json("a/b@example.ca", :analyst)).status() == 400
+  })
+}
+
+test "an analyst can replace the password that they were given" with scenarios {
+  with_server(() => {
+    change = `{"old_password":"ann password","password":"only ann knows"}`
+    expect hire("ann").post("/password", change).status() == 200
+    expect anonymous().post("/login", `{"name":"ann","password":"ann password"}`).status() == 401
+    expect anonymous().post("/login", `{"name":"ann","password":"only ann knows"}`).status() == 200
+  })
+}
+
 // The whole network shares its events, so a "customer" here is just some people on a shift.
-fn set_up_shift(_name: Str) -> Customer {
-  chief = log_in("chief")
-  _ = chief.post("/events", event_json(5))
-  Customer { people: [chief] }
+fn set_up_shift(name: Str) -> Customer {
+  (seismologist, analyst) = (hire(name, :seismologist), hire("{name}-analyst"))
+  _ = seismologist.put("/members/{name}-analyst/access", `{"enabled":true}`)
+  _ = log_in("chief").post("/members", member_json("{name}-admin", :admin))
+  named = event_json(5).replace(`"stations"`, `"name":"` + name + `","depth_km":10,"stations"`)
+  _ = seismologist.post("/events", named)
+  Customer {
+    people: [log_in("{name}-admin"), seismologist, analyst],
+    refused: [(analyst, "POST /events"), (analyst, "/members/*")],
+  }
 }
 
 test "each route refuses those who may not use it" with scenarios {
