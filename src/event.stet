@@ -1,9 +1,8 @@
 // An earthquake, and the stations that may have recorded it.
 import server/store
-import ./locator { Setup }
+import ./locator { Setup, min_stations }
 import ./station { Station }
 
-pub const min_stations = 4
 pub const max_stations = 200
 
 pub type Name = Text where it.size <= 200

@@ -4,8 +4,8 @@ import json { Json }
 import server/http { Created, Request, Response, Staff }
 import server/verbs { Verbs }
 import ./earth { Latitude, Longitude, Position }
-import ./event { BadStations, Event, Name, max_stations, min_stations }
-import ./locator { Depth, Setup, WaveSpeed }
+import ./event { BadStations, Event, Name, max_stations }
+import ./locator { Depth, GridSpacing, GridSteps, Setup, WaveSpeed, min_stations }
 import ./state { database }
 import ./station { Code, Station }
 
@@ -19,6 +19,8 @@ data NewEvent is Json {
   longitude: Longitude,
   depth_km: Depth = 10.0,
   wave_speed_km_s: WaveSpeed,
+  grid_spacing_km: GridSpacing = 1.0,
+  grid_steps: GridSteps = 100,
   stations: List<NewStation>,
 }
 
@@ -27,6 +29,8 @@ fn NewEvent.to_event(self) -> Event {
     rough_position: Position { latitude: @latitude, longitude: @longitude },
     depth_km: @depth_km,
     wave_speed_km_s: @wave_speed_km_s,
+    grid_spacing_km: @grid_spacing_km,
+    grid_steps: @grid_steps,
   }
 
   stations = @stations.map((NewStation { code, latitude, longitude }) => {

@@ -1,8 +1,145 @@
 // Finds the point on a grid that best explains a set of arrival times.
-import ./earth { Position }
+//
+// The best point has the least sum of absolute residuals. Least squares would let one wrong reading
+// drag the location toward itself, and the good readings would then be the ones that look wrong.
+import sorted
+import ./earth { Compass, Position, Vector }
 
-pub type WaveSpeed = F64 where 0.1 <= it <= 20.0  // km/s
-pub type Depth = F64 where 0.0 <= it <= 800.0     // km
+pub const min_stations = 4
 
-// What the seismologist assumes about an event.
-pub data Setup { rough_position: Position, depth_km: Depth, wave_speed_km_s: WaveSpeed }
+pub type WaveSpeed = F64 where 0.1 <= it <= 20.0     // km/s
+pub type Depth = F64 where 0.0 <= it <= 800.0        // km
+pub type GridSpacing = F64 where 0.01 <= it <= 10.0  // km
+pub type GridSteps = Int where 1 <= it <= 100
+
+// What the seismologist assumes about an event. The grid is a square at the given depth, which
+// reaches `grid_steps` points north, east, south and west of the rough position.
+pub data Setup {
+  rough_position: Position,
+  depth_km: Depth,
+  wave_speed_km_s: WaveSpeed,
+  grid_spacing_km: GridSpacing,
+  grid_steps: GridSteps,
+}
+
+// When the first wave reached a station.
+pub data Reading { position: Position, arrival: Moment }
+
+// In steps from the rough position.
+pub data GridPoint { east: Int, north: Int }
+
+pub data Location { point: GridPoint, origin_time: Moment }
+
+pub fn Setup.has_point(self, point: GridPoint) -> Bool {
+  -@grid_steps <= point.east <= @grid_steps and -@grid_steps <= point.north <= @grid_steps
+}
+
+pub fn Setup.is_on_edge(self, point: GridPoint) -> Bool {
+  max(point.east.abs(), point.north.abs()) == @grid_steps
+}
+
+// `compass` is the rough position's, which a search works out just once.
+fn Setup.source(self, compass: Compass, point: GridPoint) -> Vector {
+  compass.point(F64(point.east) * @grid_spacing_km, F64(point.north) * @grid_spacing_km, @depth_km)
+}
+
+fn Setup.travel_ms(self, source: Vector, station: Vector) -> Int {
+  (source.km_to(station) / @wave_speed_km_s * 1000.0).round().to_int()
+    else panic("a wave crosses the Earth in days at most")
+}
+
+pub fn Setup.epicentre(self, point: GridPoint) -> Position {
+  @source(@rough_position.compass(), point).position()
+}
+
+// How much later the reading is than the location predicts.
+pub fn Setup.residual_ms(self, location: Location, reading: Reading) -> Int {
+  source = @source(@rough_position.compass(), location.point)
+  travel_ms = @travel_ms(source, reading.position.vector())
+  reading.arrival.ms() - location.origin_time.ms() - travel_ms
+}
+
+// A search's inputs, with the trigonometry done.
+type Search { setup: Setup, compass: Compass, arrivals: List<(Vector, Int)> }
+
+fn Search.new(setup: Setup, readings: [Reading]) -> Search {
+  arrivals = readings.map(reading => (reading.position.vector(), Int(reading.arrival.ms())))
+  Search { setup, compass: setup.rough_position.compass(), arrivals }
+}
+
+// The best origin time for one point, and the sum of absolute residuals that it leaves.
+data Fit { origin_ms: Int, misfit_ms: Int }
+
+fn Search.fit(self, point: GridPoint) -> Fit {
+  source = @setup.source(@compass, point)
+  var origins = @arrivals.map(((station, ms)) => ms - @setup.travel_ms(source, station))
+  origin_ms = median(edit origins)
+  Fit { origin_ms, misfit_ms: origins.sum(ms => (ms - origin_ms).abs()) }
+}
+
+// Reorders the values. Of an even number, it's halfway between the middle two.
+fn median(edit values: [Int]) -> Int {
+  middle = values.size / 2
+  sorted.select_nth(edit values, middle, (a, b) => a < b)
+  if values.size % 2 == 1 { return values[middle] }
+  lower = values[..middle].max() else panic("there are at least two values")
+  (lower + values[middle]).floor_div(2)
+}
+
+// Of points that fit equally well, the one nearest the rough position is chosen.
+fn Search.best_point(self) -> GridPoint {
+  claim @setup.has_point(result)
+  claim every other: GridPoint {
+    if @setup.has_point(other) { @fit(result).misfit_ms <= @fit(other).misfit_ms }
+  }
+
+  steps = @setup.grid_steps
+  var best = GridPoint { east: 0, north: 0 }
+  var least = @fit(best).misfit_ms
+  for north in -steps..steps + 1 {
+    invariant @setup.has_point(best) and least == @fit(best).misfit_ms
+    invariant every seen: GridPoint {
+      if @setup.has_point(seen) and seen.north < north { least <= @fit(seen).misfit_ms }
+    }
+
+    for east in -steps..steps + 1 {
+      invariant @setup.has_point(best) and least == @fit(best).misfit_ms
+      invariant every seen: GridPoint {
+        if @setup.has_point(seen) and (seen.north, seen.east) < (north, east) {
+          least <= @fit(seen).misfit_ms
+        }
+      }
+
+      point = GridPoint { east, north }
+      misfit = @fit(point).misfit_ms
+      if misfit < least or (misfit == least and point.is_nearer_than(best)) {
+        best = point
+        least = misfit
+      }
+    }
+  }
+
+  best
+}
+
+fn GridPoint.is_nearer_than(self, other: GridPoint) -> Bool {
+  @east * @east + @north * @north < other.east * other.east + other.north * other.north
+}
+
+pub fn locate(setup: Setup, readings: [Reading]) -> Location? {
+  claim (result is not none) == (readings.size >= 4)
+  claim if result is some(location) { is_best_point(setup, readings, location.point) }
+
+  if readings.size < min_stations { return none }
+  search = Search(setup, readings)
+  point = search.best_point()
+  Location { point, origin_time: Moment.from_ms(search.fit(point).origin_ms) }
+}
+
+// The point is on the grid, and no other point there fits the readings better.
+pub spec fn is_best_point(setup: Setup, readings: [Reading], point: GridPoint) -> Bool {
+  search = Search(setup, readings)
+  setup.has_point(point) and every other: GridPoint {
+    if setup.has_point(other) { search.fit(point).misfit_ms <= search.fit(other).misfit_ms }
+  }
+}

@@ -33,7 +33,9 @@ fn event_json(station_count: Size = samples.stations.size) -> Text {
       .finish()
   })
 
-  `{"latitude":46,"longitude":-75,"wave_speed_km_s":6,"stations":[` + stations.join(",") + "]}"
+  `{"latitude":46,"longitude":-75,"wave_speed_km_s":6,"grid_steps":20,"stations":[`
+    + stations.join(",")
+    + "]}"
 }
 
 test "an event is saved once for each idempotency key, and survives a crash" with scenarios {
@@ -116,9 +118,15 @@ test "an analyst can replace the password that they were given" with scenarios {
 // The whole network shares its events, so a "customer" here is just some people on a shift.
 fn set_up_shift(name: Str) -> Customer {
   (seismologist, analyst) = (hire(name, :seismologist), hire("{name}-analyst"))
+  same_password = "{name}-spare password"
+  _ = hire("{name}-spare").post(
+    "/password",
+    json.object().put("old_password", same_password).put("password", same_password).finish(),
+  )
   _ = seismologist.put("/members/{name}-analyst/access", `{"enabled":true}`)
   _ = log_in("chief").post("/members", member_json("{name}-admin", :admin))
-  named = event_json(5).replace(`"stations"`, `"name":"` + name + `","depth_km":10,"stations"`)
+  named = event_json(5)
+    .replace(`"stations"`, `"name":"` + name + `","depth_km":10,"grid_spacing_km":1,"stations"`)
   _ = seismologist.post("/events", named)
   Customer {
     people: [log_in("{name}-admin"), seismologist, analyst],

@@ -8,6 +8,8 @@ pub const setup = Setup {
   rough_position: Position { latitude: 46.0, longitude: -75.0 },
   depth_km: 10.0,
   wave_speed_km_s: 6.0,
+  grid_spacing_km: 1.0,
+  grid_steps: 20,
 }
 
 // Each is named for its direction from the rough position. N is the nearest, and W is nearer than
@@ -25,4 +27,17 @@ pub const stations: List<Station> = [
 
 pub fn new_event() -> Event {
   Event("Sample", setup, stations) catch _ { panic("the sample's stations are valid") }
+}
+
+// The real quake is about 7 km east and 4 km south of the rough position, at 2027-03-01T08:00:00Z.
+pub const quake = Position { latitude: 45.964, longitude: -74.909 }
+pub const origin_time = Moment.from_seconds(1_803_888_000)
+
+// When the wave reaches a station, by the law of cosines and not by the locator's vectors.
+pub fn arrival_at(station: Position, epicentre: Position = quake) -> Moment {
+  (outer, inner) = (6371.0, 6371.0 - setup.depth_km)
+  angle = epicentre.km_to(station) / outer
+  km = (outer * outer + inner * inner - 2.0 * outer * inner * angle.cos()).sqrt()
+  ms = (km / setup.wave_speed_km_s * 1000.0).round().to_int() else panic("it's finite")
+  origin_time + Duration.from_ms(ms)
 }

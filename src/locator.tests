@@ -1,0 +1,78 @@
+import ./samples { arrival_at, origin_time, setup }
+
+// Exact readings of a quake, at the first few sample stations.
+fn readings_of(quake: Position, count: Size = 8) -> List<Reading> {
+  samples.stations.first_items(count).map(station => {
+    Reading { position: station.position, arrival: arrival_at(station.position, quake) }
+  })
+}
+
+fn located(readings: [Reading]) -> Location {
+  locate(setup, readings) else panic("there are enough readings")
+}
+
+test "there's no location from fewer than four readings" {
+  count = each(0..9)
+  expect (locate(setup, readings_of(samples.quake, count)) is not none) == (count >= 4)
+}
+
+type Step = Int where -20 <= it <= 20
+
+test "a quake at a grid point is found exactly" (east: Step, north: Step) {
+  point = GridPoint { east, north }
+  location = located(readings_of(setup.epicentre(point)))
+  expect location.point == point
+  expect (location.origin_time - origin_time).ms().abs() <= 1
+}
+
+test "one wrong reading doesn't move the location, and is the only one that fits badly" {
+  var readings = readings_of(samples.quake)
+  (wrong, error) = (each(0..8), each(3s, -3s, 1h, -8760h))
+  readings[wrong].arrival += error
+
+  location = located(readings)
+  expect setup.epicentre(location.point).km_to(samples.quake) < 1.5
+  for at, reading in readings {
+    expect (setup.residual_ms(location, reading).abs() > 250) == (at == wrong)
+  }
+}
+
+test "a quake outside the grid is put on its edge" {
+  expect setup.is_on_edge(located(readings_of(Position { latitude: 46.0, longitude: -74.5 })).point)
+  expect not setup.is_on_edge(located(readings_of(samples.quake)).point)
+}
+
+test "readings that fit every point equally well leave the event at its rough position" {
+  same = readings_of(samples.quake)[0]
+  expect located([same, same, same, same]).point == GridPoint { east: 0, north: 0 }
+}
+
+type Delay = Int where -5_000 <= it <= 5_000
+
+// The least misfit that any origin time gives a point. One reading is always fitted exactly at the
+// least, so this tries each in turn, and needs no median.
+fn least_misfit_ms(grid: Setup, point: GridPoint, readings: [Reading]) -> Int {
+  residuals = readings.map(reading => grid.residual_ms(Location { point, origin_time }, reading))
+  residuals.map(shift => residuals.sum(ms => (ms - shift).abs())).min() else panic("no readings")
+}
+
+test "no point and origin time fit noisy readings better" (delays: [Delay; 8], dropped: u8) {
+  var readings = readings_of(samples.quake, 8 - Int(dropped % 5))
+  for at in 0..readings.size { readings[at].arrival += Duration.from_ms(delays[at]) }
+
+  grid = Setup { ..setup, grid_spacing_km: 5.0, grid_steps: 4 }
+  location = locate(grid, readings) else panic("there are enough readings")
+  misfit = readings.sum(reading => grid.residual_ms(location, reading).abs())
+  for east in -4..=4 {
+    for north in -4..=4 {
+      expect misfit <= least_misfit_ms(grid, GridPoint { east, north }, readings)
+    }
+  }
+}
+
+test "any setup and any stations give a place on the Earth" (any_setup: Setup, at: [Position; 4]) {
+  grid = Setup { ..any_setup, grid_steps: min(any_setup.grid_steps, 5) }
+  location = locate(grid, at.map(position => Reading { position, arrival: origin_time }))
+    else panic("there are enough readings")
+  expect grid.epicentre(location.point).km_to(grid.rough_position) < 71.0
+}
