@@ -34,7 +34,7 @@ fn NewEvent.to_event(self) -> Event {
   }
 
   stations = @stations.map((NewStation { code, latitude, longitude }) => {
-    Station { code, position: Position { latitude, longitude } }
+    Station(code, Position { latitude, longitude })
   })
 
   Event(@name, setup, stations) catch problem {

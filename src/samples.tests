@@ -15,14 +15,14 @@ pub const setup = Setup {
 // Each is named for its direction from the rough position. N is the nearest, and W is nearer than
 // E.
 pub const stations: List<Station> = [
-  Station { code: "NE", position: Position { latitude: 46.5, longitude: -74.3 } },
-  Station { code: "E", position: Position { latitude: 46.0, longitude: -74.0 } },
-  Station { code: "S", position: Position { latitude: 45.4, longitude: -75.0 } },
-  Station { code: "N", position: Position { latitude: 46.4, longitude: -75.0 } },
-  Station { code: "W", position: Position { latitude: 46.0, longitude: -75.8 } },
-  Station { code: "SW", position: Position { latitude: 45.5, longitude: -75.6 } },
-  Station { code: "SE", position: Position { latitude: 45.6, longitude: -74.4 } },
-  Station { code: "NW", position: Position { latitude: 46.6, longitude: -75.7 } },
+  Station("NE", Position { latitude: 46.5, longitude: -74.3 }),
+  Station("E", Position { latitude: 46.0, longitude: -74.0 }),
+  Station("S", Position { latitude: 45.4, longitude: -75.0 }),
+  Station("N", Position { latitude: 46.4, longitude: -75.0 }),
+  Station("W", Position { latitude: 46.0, longitude: -75.8 }),
+  Station("SW", Position { latitude: 45.5, longitude: -75.6 }),
+  Station("SE", Position { latitude: 45.6, longitude: -74.4 }),
+  Station("NW", Position { latitude: 46.6, longitude: -75.7 }),
 ]
 
 pub fn new_event() -> Event {

@@ -1,5 +1,7 @@
-// One station of an event.
+// One station of an event, and what analysts have made of its record.
+import server/store
 import ./earth { Position }
+import ./locator { Reading }
 
 // Only capitals are allowed, so that "ott" can't be entered as a second "OTT".
 pub type Code = Text
@@ -12,4 +14,35 @@ fn is_code(text: Str) -> Bool {
     and text.bytes.all(byte => byte is 'A'..='Z' | '0'..='9' | '.' | '-')
 }
 
-pub data Station { code: Code, position: Position }
+// No seismogram is older, so this catches a program that sends a blank date as the year 1.
+pub type Arrival = Moment where it.seconds() >= -2_208_988_800, "must be in 1900 or later"
+
+pub type Answer = arrival(Arrival) | unreadable
+
+// One analyst's answer. `analyst` is their member id.
+pub data Look { analyst: Text, answer: Answer, answered_at: Moment }
+
+pub type Station {
+  pub readonly code: Code,
+  pub readonly position: Position,
+  pub readonly looks: List<Look> = [],  // oldest first
+}
+  claim @looks.size <= 1
+
+pub Station is store.Row
+
+pub fn Station.new(code: Code, position: Position) -> Station { Station { code, position } }
+
+// The one reading that the station contributes, if it has any.
+pub fn Station.reading(self) -> Reading? {
+  :arrival(arrival) = (try @looks.last()).answer else return none
+  Reading { position: @position, arrival }
+}
+
+pub fn Station.accepts_look(self) -> Bool { @looks.is_empty() }
+
+pub fn Station.add_look(edit self, look: Look) {
+  proved require @accepts_look()
+
+  @looks.push(look)
+}
