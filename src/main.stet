@@ -11,12 +11,14 @@ import server/members
 import server/saved_state
 import ./accounts
 import ./events
+import ./picking
 import ./role { Role }
 import ./state { database }
 
 fn add_routes(edit router: http.Router<Text>) {
   accounts.add_routes(edit router)
   events.add_routes(edit router)
+  picking.add_routes(edit router)
   router.health("/healthz", () => true)
 }
 

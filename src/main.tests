@@ -1,8 +1,11 @@
 // These tests run the real server on a simulated network, disk and clock.
 import json
+import tasks
 import server/access_test { Customer }
 import server/request_search
-import server/scenarios { Reply, TestClient, anonymous, as_user, kill, start, stored_rows }
+import server/scenarios {
+  Reply, TestClient, anonymous, as_user, kill, move_clock, start, stored_rows,
+}
 import ./samples
 
 fn with_server(scene: fn()) {
@@ -36,6 +39,16 @@ fn event_json(station_count: Size = samples.stations.size) -> Text {
   `{"latitude":46,"longitude":-75,"wave_speed_km_s":6,"grid_steps":20,"stations":[`
     + stations.join(",")
     + "]}"
+}
+
+// Returns the event's path.
+fn enter_event(station_count: Size = samples.stations.size) -> Text {
+  "/events/" + log_in("chief").post("/events", event_json(station_count)).text_at("id")
+}
+
+// Returns the station's code.
+fn claim_next(analyst: TestClient, event: Str) -> Text {
+  analyst.post("{event}/claim", "").text_at("station")
 }
 
 test "an event is saved once for each idempotency key, and survives a crash" with scenarios {
@@ -115,6 +128,48 @@ test "an analyst can replace the password that they were given" with scenarios {
   })
 }
 
+test "an analyst holds one station at a time, across all events" with scenarios {
+  with_server(() => {
+    (ann, first, second) = (hire("ann"), enter_event(), enter_event())
+    expect ann.get("/claim").status() == 404
+    expect ann.post("/events/unknown/claim", "").status() == 404
+    expect claim_next(ann, first) == "N" and claim_next(ann, first) == "N"
+    expect ann.get("/claim").text_at("station") == "N"
+    expect ann.post("{second}/claim", "").text_at("error") == "already_holding"
+    expect claim_next(hire("bo"), second) == "N"
+
+    expect ann.delete("/claim").status() == 204 and ann.delete("/claim").status() == 404
+    expect claim_next(ann, second) == "S"
+    expect claim_next(hire("cy"), first) == "N"
+  })
+}
+
+test "a claim outlasts a crash, and can be taken over after 30 minutes" with scenarios {
+  with_server(() => {
+    (ann, bo, cy, event) = (hire("ann"), hire("bo"), hire("cy"), enter_event())
+    expect claim_next(ann, event) == "N"
+    kill()
+    start([])
+
+    move_clock(29m)
+    expect claim_next(bo, event) == "S" and bo.delete("/claim").status() == 204
+    move_clock(1m)
+    expect claim_next(cy, event) == "N"
+    expect ann.get("/claim").status() == 404
+  })
+}
+
+test "analysts who claim at the same time get different stations, while they last" with scenarios {
+  with_server(() => {
+    (analysts, event) = (["ann", "bo", "cy", "di", "ed"].map(name => hire(name)), enter_event(4))
+    replies =
+      simulate(only: [], () => tasks.map_index(5, i => analysts[i].post("{event}/claim", "")))
+    given = replies.filter(reply => reply.status() == 200).map(reply => reply.text_at("station"))
+    expect given.sorted() == ["E", "N", "NE", "S"]
+    expect replies.count(reply => reply.status() == 204) == 1
+  })
+}
+
 // The whole network shares its events, so a "customer" here is just some people on a shift.
 fn set_up_shift(name: Str) -> Customer {
   (seismologist, analyst) = (hire(name, :seismologist), hire("{name}-analyst"))
@@ -127,7 +182,8 @@ fn set_up_shift(name: Str) -> Customer {
   _ = log_in("chief").post("/members", member_json("{name}-admin", :admin))
   named = event_json(5)
     .replace(`"stations"`, `"name":"` + name + `","depth_km":10,"grid_spacing_km":1,"stations"`)
-  _ = seismologist.post("/events", named)
+  event = "/events/" + seismologist.post("/events", named).text_at("id")
+  _ = claim_next(analyst, event)
   Customer {
     people: [log_in("{name}-admin"), seismologist, analyst],
     refused: [(analyst, "POST /events"), (analyst, "/members/*")],

@@ -14,3 +14,28 @@ test "only a seismologist enters an event" {
   allowed = is_allowed(State {}, "ann", role, state => state.events.put("e", samples.new_event()))
   expect allowed == (role != :analyst)
 }
+
+// The tests' clock stands at the epoch.
+fn claim_on(station: Code, time_left: Duration = 1m) -> Claim {
+  Claim { event_id: "e", station, expires_at: Moment.epoch() + time_left }
+}
+
+// The sample event, in which Ann holds N.
+fn ann_holding(time_left: Duration = 1m) -> State {
+  var state = State {}
+  state.events.put("e", samples.new_event())
+  state.claims.put("ann", claim_on("N", time_left))
+  state
+}
+
+test "only its analyst changes a claim, until it expires" {
+  expect is_allowed(ann_holding(), "ann", :analyst, state => state.claims.remove("ann"))
+  expect not is_allowed(ann_holding(), "bo", :admin, state => state.claims.remove("ann"))
+  expect is_allowed(ann_holding(0s), "bo", :analyst, state => state.claims.remove("ann"))
+  expect not is_allowed(ann_holding(), "bo", :admin, state => state.claims.put("cy", claim_on("S")))
+}
+
+test "a station can't have two holders" {
+  expect ann_holding().claims.has_conflict("bo", claim_on("N"))
+  expect not ann_holding().claims.has_conflict("bo", Claim { ..claim_on("N"), event_id: "other" })
+}
