@@ -51,6 +51,16 @@ fn claim_next(analyst: TestClient, event: Str) -> Text {
   analyst.post("{event}/claim", "").text_at("station")
 }
 
+// Sends the station's true arrival, or one that's late by `error`.
+fn pick(analyst: TestClient, event: Str, code: Str, error: Duration = 0s) -> Reply {
+  station = samples.stations.first_where(it => it.code == code) else panic("no such station")
+  arrival = samples.arrival_at(station.position) + error
+  analyst.post(
+    "{event}/stations/{code}/arrival",
+    json.object().put("arrival", "{arrival}").finish(),
+  )
+}
+
 test "an event is saved once for each idempotency key, and survives a crash" with scenarios {
   with_server(() => {
     chief = log_in("chief").with_header("idempotency-key", "k")
@@ -170,6 +180,60 @@ test "analysts who claim at the same time get different stations, while they las
   })
 }
 
+test "an answer needs a claim, and ends it" with scenarios {
+  with_server(() => {
+    (ann, bo, event) = (hire("ann"), hire("bo"), enter_event())
+    expect pick(ann, event, "N").text_at("error") == "not_holding"
+    expect claim_next(ann, event) == "N"
+    expect pick(bo, event, "N").status() == 409 and pick(ann, event, "S").status() == 409
+    expect pick(ann, enter_event(), "N").status() == 409
+    expect ann.post("{event}/stations/XYZ/unreadable", "").status() == 404
+
+    expect pick(ann, event, "N").status() == 204
+    expect pick(ann, event, "N").status() == 409
+    expect claim_next(ann, event) == "S"
+    expect ann.post("{event}/stations/S/unreadable", "").status() == 204
+    expect claim_next(ann, event) == "SW"
+  })
+}
+
+test "an impossible arrival is refused, and the claim is kept" with scenarios {
+  with_server(() => {
+    (ann, event) = (hire("ann"), enter_event())
+    expect claim_next(ann, event) == "N"
+    for time in ["2027-03-01T10:00:00Z", "0001-01-01T00:00:00Z", "2027-03-01T08:00:07", "noon"] {
+      reply = ann.post("{event}/stations/N/arrival", json.object().put("arrival", time).finish())
+      expect reply.status() == 400 and reply.text_at("field") == "arrival"
+    }
+
+    expect pick(ann, event, "N").status() == 204
+  })
+}
+
+test "a late answer counts, unless the station has been taken over" with scenarios {
+  with_server(() => {
+    (ann, bo, cy, event) = (hire("ann"), hire("bo"), hire("cy"), enter_event())
+    expect claim_next(ann, event) == "N" and claim_next(bo, event) == "S"
+    move_clock(1h)
+    expect claim_next(cy, event) == "N"
+    expect pick(ann, event, "N").status() == 409
+    expect pick(bo, event, "S").status() == 204 and pick(cy, event, "N").status() == 204
+  })
+}
+
+test "when a late answer races a takeover, only one of them gets the station" with scenarios {
+  with_server(() => {
+    (ann, bo, event) = (hire("ann"), hire("bo"), enter_event())
+    expect claim_next(ann, event) == "N"
+    move_clock(1h)
+    outcome = simulate(only: [], () => {
+      tasks.all(() => pick(ann, event, "N").status(), () => claim_next(bo, event))
+    })
+
+    expect outcome == (204, "S") or outcome == (409, "N")
+  })
+}
+
 // The whole network shares its events, so a "customer" here is just some people on a shift.
 fn set_up_shift(name: Str) -> Customer {
   (seismologist, analyst) = (hire(name, :seismologist), hire("{name}-analyst"))
@@ -183,6 +247,8 @@ fn set_up_shift(name: Str) -> Customer {
   named = event_json(5)
     .replace(`"stations"`, `"name":"` + name + `","depth_km":10,"grid_spacing_km":1,"stations"`)
   event = "/events/" + seismologist.post("/events", named).text_at("id")
+  for _ in 0..3 { _ = pick(analyst, event, claim_next(analyst, event)) }
+  _ = analyst.post("{event}/stations/{claim_next(analyst, event)}/unreadable", "")
   _ = claim_next(analyst, event)
   Customer {
     people: [log_in("{name}-admin"), seismologist, analyst],

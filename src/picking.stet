@@ -5,9 +5,12 @@ import server/http { Request, Response, SignedIn }
 import server/verbs { Verbs }
 import ./queue
 import ./state { database, Claim }
+import ./station { Answer, Arrival, Look }
 
 pub fn add_routes(edit router: http.Router<Text>) {
   router.write("POST /events/:id/claim", claim_next)
+  router.write("POST /events/:id/stations/:code/arrival", give_arrival)
+  router.write("POST /events/:id/stations/:code/unreadable", report_unreadable)
   router.read("GET /claim", show_claim)
   router.write("DELETE /claim", release)
 }
@@ -22,6 +25,37 @@ fn claim_next(caller: SignedIn<Text>, request: Request, id: Str) -> Response {
   database.write(request, caller, (state, tx) => {
     held = queue.claim_next(edit state, id, tx.user_id, tx.now) else return http.empty(204)
     http.json_of(200, report_claim(held))
+  })
+}
+
+data Pick is Json { arrival: Arrival }
+
+fn give_arrival(
+  caller: SignedIn<Text>,
+  request: Request,
+  id: Str,
+  code: Str,
+  pick: Pick,
+) -> Response {
+  save_answer(caller, request, id, code, :arrival(pick.arrival))
+}
+
+fn report_unreadable(caller: SignedIn<Text>, request: Request, id: Str, code: Str) -> Response {
+  save_answer(caller, request, id, code, :unreadable)
+}
+
+// The grid is searched inside the change, so that no reading can arrive between the search and the
+// saving of its result.
+fn save_answer(
+  caller: SignedIn<Text>,
+  request: Request,
+  id: Str,
+  code: Str,
+  answer: Answer,
+) -> Response {
+  database.write(request, caller, (state, tx) => {
+    queue.answer(edit state, id, code, Look { analyst: tx.user_id, answer, answered_at: tx.now })
+    http.empty(204)
   })
 }
 

@@ -1,7 +1,7 @@
-// Claiming stations, and giving them back. `analyst` is always a member's id.
+// Claiming stations, answering for them and giving them back. `analyst` is always a member's id.
 import error
 import ./state { Claim, State }
-import ./station { Code }
+import ./station { Code, Look }
 
 const claim_lifetime = 30m
 
@@ -33,6 +33,23 @@ pub fn claim_next(edit state: State, event_id: Str, analyst: Str, now: Moment) -
   held = Claim { event_id, station: station.code, expires_at: now + claim_lifetime }
   state.claims.put(analyst, held)
   held
+}
+
+// Records a look, and ends the claim that it answers.
+pub fn answer(edit state: State, event_id: Str, code: Str, look: Look) {
+  var event = error.found(state.events.get(event_id))
+  at = error.found(event.find_station(code))
+  if not state.holds(look.analyst, event_id, code) {
+    fail error.conflict("you don't hold this station", code: "not_holding")
+  }
+
+  if look.answer is :arrival(arrival) and arrival > look.answered_at {
+    fail error.with_field(error.bad_request("an arrival can't be in the future"), "arrival")
+  }
+
+  event.record(at, look)
+  state.events.put(event_id, event)
+  state.claims.remove(look.analyst)
 }
 
 pub fn release(edit state: State, analyst: Str) {

@@ -3,7 +3,7 @@ import server/saved_state { Tx }
 import server/store
 import ./event { Event }
 import ./role { Role }
-import ./station { Code }
+import ./station { Code, Station }
 
 // An analyst's hold on a station. Once it has expired, another analyst may take the station over.
 // Until one does, a late answer is still welcome.
@@ -27,6 +27,10 @@ pub type State {
 
 pub State is store.Tables
 
+pub fn State.holds(self, analyst: Str, event_id: Str, code: Str) -> Bool {
+  @claims.get(analyst) is some(held) and held.event_id == event_id and held.station == code
+}
+
 pub const database = saved_state.Database<State>.new()
 
 pub State is saved_state.Stored {
@@ -41,10 +45,41 @@ pub State is saved_state.Stored {
 
     tx.guard_rule("only a seismologist enters an event", entered_by_seismologist)
 
+    history_kept = events.all_changes(before.events, (_, was, now) => {
+      earlier = was else return true
+      now is some(later) and keeps_history(earlier, later)
+    })
+
+    tx.guard_rule("an event and its answers are never removed or rewritten", history_kept)
+
+    answered_by_holder = events.all_changes(before.events, (id, was, now) => {
+      later = now else return true
+      every at, station in later.stations {
+        known = was?.stations.get(at)?.looks.size else 0
+        every i in known..station.looks.size {
+          station.looks[i].analyst == tx.user_id and before.holds(tx.user_id, id, station.code)
+        }
+      }
+    })
+
+    tx.guard_rule("only a station's holder answers for it, in their own name", answered_by_holder)
+
     claims_respected = claims.all_changes(before.claims, (analyst, was, now) => {
       analyst == tx.user_id or (now is none and was is some(held) and held.expires_at <= tx.now)
     })
 
     tx.guard_rule("only its analyst changes a claim, until it expires", claims_respected)
   }
+}
+
+fn keeps_history(earlier: Event, later: Event) -> Bool {
+  later.setup == earlier.setup
+    and later.stations.size == earlier.stations.size
+    and every at, station in earlier.stations { keeps_looks(station, later.stations[at]) }
+}
+
+fn keeps_looks(earlier: Station, later: Station) -> Bool {
+  later.code == earlier.code
+    and later.position == earlier.position
+    and later.looks.first_items(earlier.looks.size) == earlier.looks
 }

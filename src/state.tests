@@ -1,6 +1,7 @@
 // These tests break each rule in `State.rules` on purpose. The routes never do, so nothing else
 // would notice if a rule were weakened or removed.
 import ./samples
+import ./station { Answer, Look }
 
 fn is_allowed(before: State, user_id: Str, role: Role, make_edit: fn(edit State)) -> Bool {
   var after = copy before, tx = saved_state.fake_tx(user_id, Moment.epoch(), role.rank)
@@ -38,4 +39,29 @@ test "only its analyst changes a claim, until it expires" {
 test "a station can't have two holders" {
   expect ann_holding().claims.has_conflict("bo", claim_on("N"))
   expect not ann_holding().claims.has_conflict("bo", Claim { ..claim_on("N"), event_id: "other" })
+}
+
+// Replaces the event with a fresh one that has just this answer.
+fn put_answer(edit state: State, code: Str, analyst: Str, answer: Answer = :unreadable) {
+  var event = samples.new_event()
+  at = event.find_station(code) else panic("no such station")
+  event.record(at, Look { analyst, answer, answered_at: Moment.epoch() })
+  state.events.put("e", event)
+}
+
+test "only a station's holder answers for it, in their own name" {
+  expect is_allowed(ann_holding(), "ann", :analyst, state => put_answer(edit state, "N", "ann"))
+  expect not is_allowed(ann_holding(), "ann", :analyst, state => put_answer(edit state, "S", "ann"))
+  expect not is_allowed(ann_holding(), "ann", :analyst, state => put_answer(edit state, "N", "bo"))
+  expect not is_allowed(ann_holding(), "bo", :admin, state => put_answer(edit state, "N", "bo"))
+}
+
+test "an event and its answers are never removed or rewritten" {
+  var before = ann_holding()
+  put_answer(edit before, "N", "ann")
+  expect not is_allowed(before, "ann", :admin, state => state.events.remove("e"))
+  expect not is_allowed(before, "ann", :admin, state => state.events.put("e", samples.new_event()))
+  expect not is_allowed(before, "ann", :admin, state => {
+    put_answer(edit state, "N", "ann", :arrival(samples.origin_time))
+  })
 }
