@@ -8,10 +8,13 @@ import ./station { Code, Look, Station }
 pub const max_stations = 200
 
 pub type Name = Text where it.size <= 200
+pub type Seconds = Decimal(3)
+pub type Tolerance = Seconds where 0 < it <= 3600
 
 pub type Event {
   pub readonly name: Name,
   pub readonly setup: Setup,
+  pub readonly tolerance: Tolerance,  // the largest residual that counts as fitting
   pub readonly stations: List<Station>,
   pub readonly location: Location? = none,
 }
@@ -31,11 +34,11 @@ fn has_distinct_codes(stations: [Station]) -> Bool {
 
 pub type BadStations = too_few | too_many | listed_twice
 
-pub fn Event.new(name: Name, setup: Setup, stations: [Station]) -> Event {
+pub fn Event.new(name: Name, setup: Setup, tolerance: Tolerance, stations: [Station]) -> Event {
   if stations.size < min_stations { fail BadStations.too_few }
   if stations.size > max_stations { fail BadStations.too_many }
   if not has_distinct_codes(stations) { fail BadStations.listed_twice }
-  Event { name, setup, stations, location: locator.locate(setup, readings_of(stations)) }
+  Event { name, setup, tolerance, stations, location: locator.locate(setup, readings_of(stations)) }
 }
 
 fn readings_of(stations: [Station]) -> List<Reading> {
@@ -50,7 +53,7 @@ pub fn Event.find_station(self, code: Str) -> Int? {
 
 // Adds a look at the station in position `at`, and locates the event afresh.
 pub fn Event.record(edit self, at: Int, look: Look) {
-  require 0 <= at < @stations.size and @stations[at].accepts_look()
+  require 0 <= at < @stations.size and @stations[at].accepts_look(look.analyst)
   claim @stations[at].looks == (old @stations)[at].looks + [look]
   claim if @location is some(location) {
     locator.is_best_point(@setup, readings_of(@stations), location.point)
@@ -58,6 +61,20 @@ pub fn Event.record(edit self, at: Int, look: Look) {
 
   @stations[at].add_look(look)
   @location = locator.locate(@setup, readings_of(@stations))
+}
+
+// How much later the station's reading is than the location predicts.
+pub fn Event.residual_ms(self, station: Station) -> Int? {
+  @setup.residual_ms(try @location, try station.reading())
+}
+
+pub fn Event.fits_badly(self, station: Station) -> Bool {
+  @residual_ms(station) is some(ms) and ms.abs() > @tolerance.units
+}
+
+// This isn't stored, so a reading that was blamed wrongly is cleared once later ones vindicate it.
+pub fn Event.needs_second_look(self, station: Station) -> Bool {
+  station.looks.size == 1 and @fits_badly(station)
 }
 
 // Where directions are measured from: the location, or until there is one, the rough position.
@@ -73,26 +90,48 @@ pub fn Event.bearing(self, station: Station) -> Bearing {
 
 // In what follows, `claimed` has the codes of the stations that analysts are working on. Those
 // cover their directions already, or analysts who claim together would all be sent the same way.
+// A reading that's in doubt doesn't, so its second look competes on equal terms.
+fn Event.covers(self, station: Station, claimed: [Code]) -> Bool {
+  claimed.has(station.code) or (station.reading() is not none and not @needs_second_look(station))
+}
+
 fn Event.covered(self, claimed: [Code]) -> List<Azimuth> {
-  @stations
-    .filter(station => claimed.has(station.code) or station.reading() is not none)
-    .map(station => @bearing(station).azimuth)
+  @stations.filter(station => @covers(station, claimed)).map(station => @bearing(station).azimuth)
 }
 
-fn Event.is_available(self, station: Station, claimed: [Code]) -> Bool {
-  station.accepts_look() and not claimed.has(station.code)
+pub fn Event.wants_look(self, station: Station) -> Bool {
+  station.looks.is_empty() or @needs_second_look(station)
 }
 
-pub fn Event.next_station(self, claimed: [Code]) -> Station? {
-  claim (result is not none) == @stations.any(station => @is_available(station, claimed))
-  claim if result is some(chosen) { @stations.has(chosen) and @is_available(chosen, claimed) }
+fn Event.is_available(self, station: Station, analyst: Str, claimed: [Code]) -> Bool {
+  @wants_look(station) and station.accepts_look(analyst) and not claimed.has(station.code)
+}
+
+pub fn Event.next_station(self, analyst: Str, claimed: [Code]) -> Station? {
+  claim (result is not none) == @stations.any(station => @is_available(station, analyst, claimed))
+  claim if result is some(chosen) {
+    @stations.has(chosen) and @is_available(chosen, analyst, claimed)
+  }
+
   claim if result is some(chosen) {
     every other in @stations {
-      if @is_available(other, claimed) { @gap_at(other, claimed) <= @gap_at(chosen, claimed) }
+      if @is_available(other, analyst, claimed) {
+        @gap_at(other, claimed) <= @gap_at(chosen, claimed)
+      }
     }
   }
 
-  available = @stations.filter(station => @is_available(station, claimed))
+  // Nobody is sent to check their own work, or to repeat what a colleague is doing.
+  claim if result is some(chosen) {
+    not claimed.has(chosen.code) and every look in chosen.looks { look.analyst != analyst }
+  }
+
+  // While a station is unread and free, nobody is told that there's nothing to do.
+  claim if result is none {
+    every station in @stations { station.looks.size > 0 or claimed.has(station.code) }
+  }
+
+  available = @stations.filter(station => @is_available(station, analyst, claimed))
   chosen = try coverage.choose(@covered(claimed), available.map(station => @bearing(station)))
   available[chosen]
 }

@@ -12,8 +12,8 @@ fn Event.pick(edit self, code: Str, error: Duration = 0s, analyst: Str = "ann") 
   @answer(code, :arrival(arrival_at(@stations[@position_of(code)].position) + error), analyst)
 }
 
-fn Event.next_code(self, claimed: [Code] = []) -> Text {
-  @next_station(claimed)?.code else "nothing"
+fn Event.next_code(self, claimed: [Code] = [], analyst: Str = "ann") -> Text {
+  @next_station(analyst, claimed)?.code else "nothing"
 }
 
 test "the fourth reading gives a location, and an unreadable station doesn't count" {
@@ -38,7 +38,7 @@ test "each reading moves the location to the best fit so far" {
 
 test "the nearest station comes first, and then the gaps are filled, widest first" {
   var event = new_event(), order = List<Text>()
-  while event.next_station([]) is some(station) {
+  while event.next_station("ann", []) is some(station) {
     order.push(station.code)
     event.pick(station.code)
   }
@@ -66,4 +66,72 @@ test "directions are measured from the location once there is one" {
 
   for code in ["N", "S", "W", "E"] { event.pick(code) }
   expect 3500 < event.bearing(north).azimuth < 3540
+}
+
+fn Event.doubted(self) -> List<Text> {
+  @stations.filter(station => @needs_second_look(station)).map(station => Text(station.code))
+}
+
+// Ann has read every station, and her reading of N is out by `error`.
+fn with_bad_north(error: Duration = 3s) -> Event {
+  var event = new_event()
+  for station in samples.stations {
+    event.pick(station.code, if station.code == "N" { error } else { 0s })
+  }
+
+  event
+}
+
+test "an ill-fitting reading, early or late, is offered to others and not to its own analyst" {
+  event = with_bad_north(each(3s, -3s, -24h))
+  expect event.doubted() == ["N"]
+  expect event.next_code(analyst: "ann") == "nothing" and event.next_code(analyst: "bo") == "N"
+}
+
+test "a residual of exactly the tolerance still fits" {
+  exact = with_bad_north()
+  residual = exact.residual_ms(exact.stations[exact.position_of("N")]) else panic("it's located")
+  expect Event { ..exact, tolerance: Seconds.units(residual) }.doubted() == []
+  expect Event { ..exact, tolerance: Seconds.units(residual - 1) }.doubted() == ["N"]
+}
+
+test "a second look replaces the first, and there's no third even if it fits no better" {
+  var event = with_bad_north()
+  error = each(0s, 3s)
+  event.pick("N", error, "bo")
+  expect readings_of(event.stations).size == 8
+  expect event.fits_badly(event.stations[event.position_of("N")]) == (error == 3s)
+  expect event.next_code(analyst: "cy") == "nothing"
+}
+
+test "a second look that finds the station unreadable can take the location away" {
+  var event = new_event()
+  for code in ["S", "W", "E"] { event.pick(code) }
+  event.pick("N", 1m)
+  expect event.doubted().has("N")
+
+  event.answer("N", :unreadable, "bo")
+  expect event.location is none and event.doubted() == []
+}
+
+test "a good reading that's blamed for a bad one is cleared by later readings" {
+  var event = new_event()
+  for code in ["S", "W", "E"] { event.pick(code) }
+  event.pick("N", 5s)
+  expect event.doubted().any(code => code != "N")
+
+  for code in ["NE", "NW", "SE", "SW"] { event.pick(code) }
+  expect event.doubted() == ["N"]
+}
+
+test "a second look waits its turn behind a station in a wider gap" {
+  var event = new_event()
+  for code in ["NW", "NE", "E", "SE", "W"] { event.pick(code) }
+  event.pick("N", 1m)
+  expect event.doubted() == ["N"]
+
+  // N is in a gap of 78 degrees. The one to the south has 138, and 87 once S is claimed.
+  expect event.next_code([], "bo") == "S"
+  expect event.next_code(["S"], "bo") == "SW"
+  expect event.next_code(["S", "SW"], "bo") == "N"
 }

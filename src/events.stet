@@ -4,7 +4,7 @@ import json { Json }
 import server/http { Created, Request, Response, Staff }
 import server/verbs { Verbs }
 import ./earth { Latitude, Longitude, Position }
-import ./event { BadStations, Event, Name, max_stations }
+import ./event { BadStations, Event, Name, Tolerance, max_stations }
 import ./locator { Depth, GridSpacing, GridSteps, Setup, WaveSpeed, min_stations }
 import ./state { database }
 import ./station { Code, Station }
@@ -21,6 +21,7 @@ data NewEvent is Json {
   wave_speed_km_s: WaveSpeed,
   grid_spacing_km: GridSpacing = 1.0,
   grid_steps: GridSteps = 100,
+  tolerance_s: Tolerance = 1,
   stations: List<NewStation>,
 }
 
@@ -37,7 +38,7 @@ fn NewEvent.to_event(self) -> Event {
     Station(code, Position { latitude, longitude })
   })
 
-  Event(@name, setup, stations) catch problem {
+  Event(@name, setup, @tolerance_s, stations) catch problem {
     fail error.with_field(explain(problem), "stations")
   }
 }

@@ -234,6 +234,27 @@ test "when a late answer races a takeover, only one of them gets the station" wi
   })
 }
 
+// Reads all eight stations, and is three seconds late at N.
+fn misread_north(analyst: TestClient, event: Str) {
+  for _ in samples.stations {
+    code = claim_next(analyst, event)
+    expect pick(analyst, event, code, if code == "N" { 3s } else { 0s }).status() == 204
+  }
+}
+
+test "a second look goes to a different analyst" with scenarios {
+  with_server(() => {
+    (ann, bo, event) = (hire("ann"), hire("bo"), enter_event())
+    misread_north(ann, event)
+    expect ann.post("{event}/claim", "").status() == 204
+
+    offer = bo.post("{event}/claim", "")
+    expect offer.text_at("station") == "N" and offer.json_at("is_second_look") == "true"
+    expect pick(ann, event, "N").status() == 409 and pick(bo, event, "N").status() == 204
+    expect hire("cy").post("{event}/claim", "").status() == 204
+  })
+}
+
 // The whole network shares its events, so a "customer" here is just some people on a shift.
 fn set_up_shift(name: Str) -> Customer {
   (seismologist, analyst) = (hire(name, :seismologist), hire("{name}-analyst"))
@@ -244,8 +265,10 @@ fn set_up_shift(name: Str) -> Customer {
   )
   _ = seismologist.put("/members/{name}-analyst/access", `{"enabled":true}`)
   _ = log_in("chief").post("/members", member_json("{name}-admin", :admin))
-  named = event_json(5)
-    .replace(`"stations"`, `"name":"` + name + `","depth_km":10,"grid_spacing_km":1,"stations"`)
+  named = event_json(5).replace(
+    `"stations"`,
+    `"name":"` + name + `","depth_km":10,"tolerance_s":0.5,"grid_spacing_km":1,"stations"`,
+  )
   event = "/events/" + seismologist.post("/events", named).text_at("id")
   for _ in 0..3 { _ = pick(analyst, event, claim_next(analyst, event)) }
   _ = analyst.post("{event}/stations/{claim_next(analyst, event)}/unreadable", "")

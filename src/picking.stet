@@ -15,10 +15,15 @@ pub fn add_routes(edit router: http.Router<Text>) {
   router.write("DELETE /claim", release)
 }
 
-data ClaimReport is Json { event_id: Text, station: Text, expires_at: Moment }
+data ClaimReport is Json { event_id: Text, station: Text, is_second_look: Bool, expires_at: Moment }
 
 fn report_claim(held: Claim) -> ClaimReport {
-  ClaimReport { event_id: held.event_id, station: held.station, expires_at: held.expires_at }
+  ClaimReport {
+    event_id: held.event_id,
+    station: held.station,
+    is_second_look: held.is_second_look,
+    expires_at: held.expires_at,
+  }
 }
 
 fn claim_next(caller: SignedIn<Text>, request: Request, id: Str) -> Response {

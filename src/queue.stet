@@ -23,14 +23,15 @@ pub fn claim_next(edit state: State, event_id: Str, analyst: Str, now: Moment) -
     fail error.conflict("you hold a station of another event", code: "already_holding")
   }
 
-  station = try event.next_station(claimed_stations(state, event_id, now))
+  station = try event.next_station(analyst, claimed_stations(state, event_id, now))
 
   // The station is available, so any claim that's still on it has expired.
   if state.claims.find(it => it.station, (event_id, station.code)) is some((late_analyst, _)) {
     state.claims.remove(late_analyst)
   }
 
-  held = Claim { event_id, station: station.code, expires_at: now + claim_lifetime }
+  is_second_look = not station.looks.is_empty()
+  held = Claim { event_id, station: station.code, is_second_look, expires_at: now + claim_lifetime }
   state.claims.put(analyst, held)
   held
 }

@@ -26,7 +26,7 @@ pub const stations: List<Station> = [
 ]
 
 pub fn new_event() -> Event {
-  Event("Sample", setup, stations) catch _ { panic("the sample's stations are valid") }
+  Event("Sample", setup, 1, stations) catch _ { panic("the sample's stations are valid") }
 }
 
 // The real quake is about 7 km east and 4 km south of the rough position, at 2027-03-01T08:00:00Z.

@@ -7,7 +7,7 @@ import ./station { Code, Station }
 
 // An analyst's hold on a station. Once it has expired, another analyst may take the station over.
 // Until one does, a late answer is still welcome.
-pub data Claim { event_id: Text, station: Code, expires_at: Moment }
+pub data Claim { event_id: Text, station: Code, is_second_look: Bool, expires_at: Moment }
 
 pub fn Claim.is_live(self, now: Moment) -> Bool { now < @expires_at }
 
@@ -69,6 +69,15 @@ pub State is saved_state.Stored {
     })
 
     tx.guard_rule("only its analyst changes a claim, until it expires", claims_respected)
+
+    fresh_eyes = claims.all_changes(before.claims, (analyst, _, now) => {
+      held = now else return true
+      events.get(held.event_id) is some(event) and event.stations.all(station => {
+        station.code != held.station or station.looks.all(look => look.analyst != analyst)
+      })
+    })
+
+    tx.guard_rule("nobody claims a station that they've already read", fresh_eyes)
   }
 }
 

@@ -18,7 +18,7 @@ test "only a seismologist enters an event" {
 
 // The tests' clock stands at the epoch.
 fn claim_on(station: Code, time_left: Duration = 1m) -> Claim {
-  Claim { event_id: "e", station, expires_at: Moment.epoch() + time_left }
+  Claim { event_id: "e", station, is_second_look: false, expires_at: Moment.epoch() + time_left }
 }
 
 // The sample event, in which Ann holds N.
@@ -64,4 +64,11 @@ test "an event and its answers are never removed or rewritten" {
   expect not is_allowed(before, "ann", :admin, state => {
     put_answer(edit state, "N", "ann", :arrival(samples.origin_time))
   })
+}
+
+test "nobody claims a station that they've already read" {
+  var before = State {}
+  put_answer(edit before, "N", "ann", :arrival(samples.origin_time))
+  expect is_allowed(before, "bo", :analyst, state => state.claims.put("bo", claim_on("N")))
+  expect not is_allowed(before, "ann", :analyst, state => state.claims.put("ann", claim_on("N")))
 }

@@ -27,22 +27,32 @@ pub type Station {
   pub readonly position: Position,
   pub readonly looks: List<Look> = [],  // oldest first
 }
-  claim @looks.size <= 1
+  claim @looks.size <= 2
+  // A second look is by a different analyst.
+  claim if @looks.size == 2 { @looks[0].analyst != @looks[1].analyst }
 
 pub Station is store.Row
 
 pub fn Station.new(code: Code, position: Position) -> Station { Station { code, position } }
 
-// The one reading that the station contributes, if it has any.
+// The one reading that the station contributes, if it has any. A second look replaces the first.
 pub fn Station.reading(self) -> Reading? {
   :arrival(arrival) = (try @looks.last()).answer else return none
   Reading { position: @position, arrival }
 }
 
-pub fn Station.accepts_look(self) -> Bool { @looks.is_empty() }
+// Whether a look is wanted depends on the rest of the event too, and may change while it's under
+// way.
+pub fn Station.accepts_look(self, analyst: Str) -> Bool {
+  match @looks {
+    [] => true
+    [first] => first.answer is :arrival(_) and first.analyst != analyst
+    else => false
+  }
+}
 
 pub fn Station.add_look(edit self, look: Look) {
-  proved require @accepts_look()
+  proved require @accepts_look(look.analyst)
 
   @looks.push(look)
 }
