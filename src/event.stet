@@ -47,6 +47,8 @@ fn readings_of(stations: [Station]) -> List<Reading> {
   stations.filter_map(station => station.reading())
 }
 
+pub fn Event.readings(self) -> List<Reading> { readings_of(@stations) }
+
 pub fn Event.find_station(self, code: Str) -> Int? {
   @stations.find_where(station => station.code == code)
 }
@@ -56,7 +58,7 @@ pub fn Event.record(edit self, at: Int, look: Look) {
   require 0 <= at < @stations.size and @stations[at].accepts_look(look.analyst)
   claim @stations[at].looks == (old @stations)[at].looks + [look]
   claim if @location is some(location) {
-    locator.is_best_point(@setup, readings_of(@stations), location.point)
+    locator.is_best_point(@setup, @readings(), location.point)
   }
 
   @stations[at].add_look(look)

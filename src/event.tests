@@ -99,7 +99,7 @@ test "a second look replaces the first, and there's no third even if it fits no 
   var event = with_bad_north()
   error = each(0s, 3s)
   event.pick("N", error, "bo")
-  expect readings_of(event.stations).size == 8
+  expect event.readings().size == 8
   expect event.fits_badly(event.stations[event.position_of("N")]) == (error == 3s)
   expect event.next_code(analyst: "cy") == "nothing"
 }

@@ -1,22 +1,28 @@
-// The routes for entering events.
+// The routes for entering events and reading them.
 import error
 import json { Json }
-import server/http { Created, Request, Response, Staff }
+import server/http { Created, Request, Response, SignedIn, Staff }
 import server/verbs { Verbs }
 import ./earth { Latitude, Longitude, Position }
 import ./event { BadStations, Event, Name, Tolerance, max_stations }
 import ./locator { Depth, GridSpacing, GridSteps, Setup, WaveSpeed, min_stations }
+import ./queue
+import ./report { EventReport, EventSummary }
 import ./state { database }
 import ./station { Code, Station }
 
-pub fn add_routes(edit router: http.Router<Text>) { router.write("POST /events", create) }
+pub fn add_routes(edit router: http.Router<Text>) {
+  router.write("POST /events", create)
+  router.read("GET /events", list)
+  router.read("GET /events/:id", show)
+}
 
 data NewStation { code: Code, latitude: Latitude, longitude: Longitude }
 
 data NewEvent is Json {
   name: Name = "",
-  latitude: Latitude,
-  longitude: Longitude,
+  rough_latitude: Latitude,
+  rough_longitude: Longitude,
   depth_km: Depth = 10.0,
   wave_speed_km_s: WaveSpeed,
   grid_spacing_km: GridSpacing = 1.0,
@@ -27,7 +33,7 @@ data NewEvent is Json {
 
 fn NewEvent.to_event(self) -> Event {
   setup = Setup {
-    rough_position: Position { latitude: @latitude, longitude: @longitude },
+    rough_position: Position { latitude: @rough_latitude, longitude: @rough_longitude },
     depth_km: @depth_km,
     wave_speed_km_s: @wave_speed_km_s,
     grid_spacing_km: @grid_spacing_km,
@@ -51,13 +57,34 @@ fn explain(problem: BadStations) -> error.Error {
   }
 }
 
-data Entered is Json { id: Text }
-
 fn create(caller: Staff<Text>, request: Request, new: NewEvent) -> Response {
   entered = new.to_event()
   database.write(request, caller, (state, tx) => {
     id = tx.new_id()
     state.events.insert(id, entered)
-    Created(Entered { id }).respond()
+    Created(report.report_event(id, entered, [], tx.members)).respond()
+  })
+}
+
+fn show(_: SignedIn<Text>, id: Str) -> EventReport {
+  state = database.state()
+  found = error.found(state.events.get(id))
+
+  // The members are read after the event, so they include everyone who has answered.
+  report.report_event(id, found, queue.claimed_stations(state, id, Clock.now()), database.members())
+}
+
+type PageSize = Int where 1 <= it <= 200
+data Wanted is http.Query { from: Text = "", limit: PageSize = 50 }
+
+data EventPage { events: List<EventSummary>, next: Text? }
+EventPage is Json { writes_null = true }
+
+// Newest first.
+fn list(_: SignedIn<Text>, request: Request, wanted: Wanted) -> EventPage {
+  database.read(request, state => {
+    newest_first = state.events.all().reversed()
+    page = newest_first.page(wanted.from, wanted.limit, (id, found) => report.summarize(id, found))
+    EventPage { events: page.items, next: page.next }
   })
 }

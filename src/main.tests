@@ -3,9 +3,7 @@ import json
 import tasks
 import server/access_test { Customer }
 import server/request_search
-import server/scenarios {
-  Reply, TestClient, anonymous, as_user, kill, move_clock, start, stored_rows,
-}
+import server/scenarios { Reply, TestClient, anonymous, as_user, kill, move_clock, start }
 import ./samples
 
 fn with_server(scene: fn()) {
@@ -36,7 +34,7 @@ fn event_json(station_count: Size = samples.stations.size) -> Text {
       .finish()
   })
 
-  `{"latitude":46,"longitude":-75,"wave_speed_km_s":6,"grid_steps":20,"stations":[`
+  `{"rough_latitude":46,"rough_longitude":-75,"wave_speed_km_s":6,"grid_steps":20,"stations":[`
     + stations.join(",")
     + "]}"
 }
@@ -68,7 +66,7 @@ test "an event is saved once for each idempotency key, and survives a crash" wit
 
     kill()
     start([])
-    expect stored_rows("events").size == 1
+    expect chief.get("/events").int_at("events.size") == 1
   })
 }
 
@@ -189,10 +187,10 @@ test "an answer needs a claim, and ends it" with scenarios {
     expect pick(ann, enter_event(), "N").status() == 409
     expect ann.post("{event}/stations/XYZ/unreadable", "").status() == 404
 
-    expect pick(ann, event, "N").status() == 204
+    expect pick(ann, event, "N").status() == 200
     expect pick(ann, event, "N").status() == 409
     expect claim_next(ann, event) == "S"
-    expect ann.post("{event}/stations/S/unreadable", "").status() == 204
+    expect ann.post("{event}/stations/S/unreadable", "").status() == 200
     expect claim_next(ann, event) == "SW"
   })
 }
@@ -206,7 +204,7 @@ test "an impossible arrival is refused, and the claim is kept" with scenarios {
       expect reply.status() == 400 and reply.text_at("field") == "arrival"
     }
 
-    expect pick(ann, event, "N").status() == 204
+    expect pick(ann, event, "N").status() == 200
   })
 }
 
@@ -217,7 +215,7 @@ test "a late answer counts, unless the station has been taken over" with scenari
     move_clock(1h)
     expect claim_next(cy, event) == "N"
     expect pick(ann, event, "N").status() == 409
-    expect pick(bo, event, "S").status() == 204 and pick(cy, event, "N").status() == 204
+    expect pick(bo, event, "S").status() == 200 and pick(cy, event, "N").status() == 200
   })
 }
 
@@ -230,7 +228,7 @@ test "when a late answer races a takeover, only one of them gets the station" wi
       tasks.all(() => pick(ann, event, "N").status(), () => claim_next(bo, event))
     })
 
-    expect outcome == (204, "S") or outcome == (409, "N")
+    expect outcome == (200, "S") or outcome == (409, "N")
   })
 }
 
@@ -238,7 +236,7 @@ test "when a late answer races a takeover, only one of them gets the station" wi
 fn misread_north(analyst: TestClient, event: Str) {
   for _ in samples.stations {
     code = claim_next(analyst, event)
-    expect pick(analyst, event, code, if code == "N" { 3s } else { 0s }).status() == 204
+    expect pick(analyst, event, code, if code == "N" { 3s } else { 0s }).status() == 200
   }
 }
 
@@ -250,8 +248,57 @@ test "a second look goes to a different analyst" with scenarios {
 
     offer = bo.post("{event}/claim", "")
     expect offer.text_at("station") == "N" and offer.json_at("is_second_look") == "true"
-    expect pick(ann, event, "N").status() == 409 and pick(bo, event, "N").status() == 204
+    expect pick(ann, event, "N").status() == 409 and pick(bo, event, "N").status() == 200
     expect hire("cy").post("{event}/claim", "").status() == 204
+  })
+}
+
+test "the location is reported from the fourth reading on" with scenarios {
+  with_server(() => {
+    (ann, event) = (hire("ann"), enter_event())
+    for count in 1..=8 {
+      reply = pick(ann, event, claim_next(ann, event))
+      location = reply.json_at("location")
+      expect reply.int_at("looks_wanted") == 8 - count
+      expect if count < 4 {
+        location == "null"
+      } else {
+        reply.int_at("location.station_count") == count
+      }
+
+      expect ann.get(event).json_at("location") == location
+      expect ann.get("/events").json_at("events.0.location") == location
+    }
+  })
+}
+
+test "an event's report follows a station through both of its looks" with scenarios {
+  with_server(() => {
+    (ann, bo, event) = (hire("ann"), hire("bo"), enter_event())
+    expect ann.get(event).text_at("stations.3.status") == "unread"
+    misread_north(ann, event)
+    expect ann.get(event).text_at("stations.3.status") == "needs_second_look"
+    expect claim_next(bo, event) == "N" and ann.get(event).text_at("stations.3.status") == "claimed"
+
+    (error, status) = each((0s, "read"), (-3s, "fits_badly"))
+    expect pick(bo, event, "N", error).int_at("looks_wanted") == 0
+    shown = ann.get(event)
+    expect shown.text_at("stations.3.status") == status
+    expect shown.text_at("stations.3.looks.0.analyst") == "ann"
+    expect shown.text_at("stations.3.looks.1.analyst") == "bo"
+    expect shown.text_at("stations.3.arrival") == shown.text_at("stations.3.looks.1.arrival")
+    expect shown.int_at("location.station_count") == 8
+  })
+}
+
+test "events are listed newest first, a page at a time" with scenarios {
+  with_server(() => {
+    (chief, older, newer) = (log_in("chief"), enter_event(), enter_event())
+    first = chief.get("/events?limit=1")
+    second = chief.get("/events?limit=1&from=" + first.text_at("next"))
+    expect [first, second].map(page => "/events/" + page.text_at("events.0.id")) == [newer, older]
+    expect second.json_at("next") == "null"
+    expect chief.get("/events/unknown").status() == 404
   })
 }
 

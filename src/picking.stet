@@ -4,6 +4,7 @@ import json { Json }
 import server/http { Request, Response, SignedIn }
 import server/verbs { Verbs }
 import ./queue
+import ./report
 import ./state { database, Claim }
 import ./station { Answer, Arrival, Look }
 
@@ -60,7 +61,7 @@ fn save_answer(
 ) -> Response {
   database.write(request, caller, (state, tx) => {
     queue.answer(edit state, id, code, Look { analyst: tx.user_id, answer, answered_at: tx.now })
-    http.empty(204)
+    http.json_of(200, report.summarize(id, error.found(state.events.get(id))))
   })
 }
 

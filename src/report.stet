@@ -1,0 +1,152 @@
+// What clients are told about an event.
+import json { Json }
+import server/members { Members }
+import ./coverage
+import ./event { Event, Seconds }
+import ./station { Code, Look, Station }
+
+pub type Degrees = Decimal(5)  // about a metre
+pub type Tenths = Decimal(1)
+pub type Kilometres = Decimal(3)
+
+pub data LocationReport {
+  latitude: Degrees,
+  longitude: Degrees,
+  depth_km: F64,
+  origin_time: Moment,
+  misfit_s: Seconds,  // the mean absolute residual, which the search makes least
+  rms_s: Seconds,
+  station_count: Int,
+  gap_deg: Tenths,
+  is_on_grid_edge: Bool,
+}
+
+pub fn report_location(event: Event) -> LocationReport? {
+  claim (result is not none) == (event.stations.count(it => it.reading() is not none) >= 4)
+  claim if result is some(reported) {
+    reported.station_count == event.stations.count(it => it.reading() is not none)
+  }
+
+  location = try event.location
+  (readings, centre) = (event.readings(), event.centre())
+  residuals = readings.map(reading => event.setup.residual_ms(location, reading))
+  mean_square = residuals.sum(ms => (F64(ms) / 1000.0).powi(2)) / F64(readings.size)
+  azimuths = readings.map(reading => centre.azimuth_to(reading.position))
+  LocationReport {
+    latitude: rounded<Degrees>(centre.latitude),
+    longitude: rounded<Degrees>(centre.longitude),
+    depth_km: event.setup.depth_km,
+    origin_time: location.origin_time,
+    misfit_s: Seconds.units(residuals.sum(ms => ms.abs())).div(readings.size, :half_even),
+    rms_s: rounded<Seconds>(mean_square.sqrt()),
+    station_count: readings.size,
+    gap_deg: Tenths.units(coverage.azimuthal_gap(azimuths)),
+    is_on_grid_edge: event.setup.is_on_edge(location.point),
+  }
+}
+
+fn rounded<D: Decimal>(value: F64) -> D {
+  D.from_float(value, :half_even) else panic("angles and residuals fit a decimal")
+}
+
+pub type StationStatus = unread | claimed | read | needs_second_look | fits_badly | unreadable
+
+fn status_of(event: Event, station: Station, claimed: [Code]) -> StationStatus {
+  if claimed.has(station.code) { return :claimed }
+  if station.looks.is_empty() { return :unread }
+  if station.reading() is none { return :unreadable }
+  if event.needs_second_look(station) { return :needs_second_look }
+  if event.fits_badly(station) { :fits_badly } else { :read }
+}
+
+pub data LookReport { analyst: Text, arrival: Moment?, answered_at: Moment }
+
+fn report_look(look: Look, people: Members) -> LookReport {
+  analyst = people.get(look.analyst) else panic("accounts are never removed")
+  LookReport {
+    analyst: analyst.name,
+    arrival: if look.answer is :arrival(arrival) { arrival } else { none },
+    answered_at: look.answered_at,
+  }
+}
+
+pub data StationReport {
+  code: Text,
+  latitude: F64,
+  longitude: F64,
+  azimuth_deg: Tenths,
+  distance_km: Kilometres,
+  status: StationStatus,
+  arrival: Moment?,
+  residual_s: Seconds?,
+  looks: List<LookReport>,
+}
+
+fn report_station(
+  event: Event,
+  station: Station,
+  claimed: [Code],
+  people: Members,
+) -> StationReport {
+  bearing = event.bearing(station)
+  StationReport {
+    code: station.code,
+    latitude: station.position.latitude,
+    longitude: station.position.longitude,
+    azimuth_deg: Tenths.units(bearing.azimuth),
+    distance_km: Kilometres.units(bearing.distance_m),
+    status: status_of(event, station, claimed),
+    arrival: station.reading()?.arrival,
+    residual_s: event.residual_ms(station).map(ms => Seconds.units(ms)),
+    looks: station.looks.map(look => report_look(look, people)),
+  }
+}
+
+// The event as it was entered, with its defaults filled in, and where the work on it stands.
+pub data EventReport {
+  id: Text,
+  name: Text,
+  rough_latitude: F64,
+  rough_longitude: F64,
+  depth_km: F64,
+  wave_speed_km_s: F64,
+  grid_spacing_km: F64,
+  grid_steps: Int,
+  tolerance_s: Seconds,
+  looks_wanted: Int,
+  location: LocationReport?,
+  stations: List<StationReport>,
+}
+
+pub fn report_event(id: Str, event: Event, claimed: [Code], people: Members) -> EventReport {
+  claim if result.location is not none { event.stations.count(it => it.reading() is not none) >= 4 }
+
+  EventReport {
+    id,
+    name: event.name,
+    rough_latitude: event.setup.rough_position.latitude,
+    rough_longitude: event.setup.rough_position.longitude,
+    depth_km: event.setup.depth_km,
+    wave_speed_km_s: event.setup.wave_speed_km_s,
+    grid_spacing_km: event.setup.grid_spacing_km,
+    grid_steps: event.setup.grid_steps,
+    tolerance_s: event.tolerance,
+    looks_wanted: event.stations.count(station => event.wants_look(station)),
+    location: report_location(event),
+    stations: event.stations.map(station => report_station(event, station, claimed, people)),
+  }
+}
+
+pub data EventSummary { id: Text, name: Text, looks_wanted: Int, location: LocationReport? }
+
+pub fn summarize(id: Str, event: Event) -> EventSummary {
+  claim if result.location is not none { event.stations.count(it => it.reading() is not none) >= 4 }
+
+  looks_wanted = event.stations.count(station => event.wants_look(station))
+  EventSummary { id, name: event.name, looks_wanted, location: report_location(event) }
+}
+
+pub LookReport is Json { writes_null = true }
+pub StationReport is Json { writes_null = true }
+pub EventReport is Json { writes_null = true }
+pub EventSummary is Json { writes_null = true }
