@@ -3,7 +3,9 @@ import json
 import tasks
 import server/access_test { Customer }
 import server/request_search
-import server/scenarios { Reply, TestClient, anonymous, as_user, kill, move_clock, start }
+import server/scenarios {
+  Reply, TestClient, anonymous, as_user, kill, move_clock, power_loss, start,
+}
 import ./samples
 
 fn with_server(scene: fn()) {
@@ -299,6 +301,36 @@ test "events are listed newest first, a page at a time" with scenarios {
     expect [first, second].map(page => "/events/" + page.text_at("events.0.id")) == [newer, older]
     expect second.json_at("next") == "null"
     expect chief.get("/events/unknown").status() == 404
+  })
+}
+
+// This runs many times, each with a different fault: a crash, a power loss, a full disk or a failed
+// sync. The two answers are the third and the fourth, so the later one has to see the earlier.
+test "whatever fails, an acknowledged answer is kept and a retry doesn't count twice"
+    with scenarios {
+  with_server(() => {
+    (ann, bo, event) = (hire("ann"), hire("bo"), enter_event())
+    for _ in 0..2 { _ = pick(ann, event, claim_next(ann, event)) }
+    analysts = [ann, bo].map(analyst => analyst.with_header("idempotency-key", "k"))
+    codes = [ann, bo].map(analyst => claim_next(analyst, event))
+    replies = simulate(() => tasks.map_index(2, i => pick(analysts[i], event, codes[i])))
+
+    // A call that was cut off has no status, so this matches on how it ended.
+    for i, reply in replies {
+      at = samples.stations.find_where(it => it.code == codes[i]) else panic("no such station")
+      if reply.end is :status(200) {
+        expect ann.get(event).int_at("stations.{at}.looks.size") == 1
+      }
+    }
+
+    for i in 0..2 { expect pick(analysts[i], event, codes[i]).status() == 200 }
+    before = ann.get(event)
+    expect before.int_at("location.station_count") == 4 and before.int_at("looks_wanted") == 4
+    expect not before.contains("claimed")
+
+    power_loss()
+    start([])
+    expect ann.get(event).body == before.body
   })
 }
 
