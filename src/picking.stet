@@ -10,10 +10,14 @@ import ./station { Answer, Arrival, Look }
 
 pub fn add_routes(edit router: http.Router<Text>) {
   router.write("POST /events/:id/claim", claim_next)
-  router.write("POST /events/:id/stations/:code/arrival", give_arrival)
-  router.write("POST /events/:id/stations/:code/unreadable", report_unreadable)
   router.read("GET /claim", show_claim)
   router.write("DELETE /claim", release)
+
+  // The largest search takes about 50 ms, and this leaves room for a much slower machine.
+  router.with(http.Options { cpu: 1s }, group => {
+    group.write("POST /events/:id/stations/:code/arrival", give_arrival)
+    group.write("POST /events/:id/stations/:code/unreadable", report_unreadable)
+  })
 }
 
 data ClaimReport is Json { event_id: Text, station: Text, is_second_look: Bool, expires_at: Moment }

@@ -1,0 +1,106 @@
+#!/usr/bin/env python3
+"""Works the largest allowed event through the built server: 200 stations on the widest grid, read
+by four analysts at once, with some wrong readings. Then kills the server, and reads it back."""
+import json, math, os, random, subprocess, time, urllib.request
+from concurrent.futures import ThreadPoolExecutor
+from datetime import datetime, timedelta, timezone
+
+PASSWORD = "a long password"
+QUAKE, DEPTH_KM, SPEED = (47.53, -70.21), 18, 6.2
+ORIGIN = datetime(2020, 5, 4, 3, 2, 1, tzinfo=timezone.utc)
+
+
+def start():
+    settings = dict(os.environ, ADMIN_NAME="chief", ADMIN_PASSWORD=PASSWORD)
+    server = subprocess.Popen([os.environ["PROGRAM"]], env=settings, stdout=subprocess.PIPE)
+    assert server.stdout.readline(), "the server didn't start"
+    return server
+
+
+def call(method, path, token=None, body=None):
+    headers = {"Content-Type": "application/json"}
+    if token:
+        headers["Authorization"] = "Bearer " + token
+    data = None if body is None else json.dumps(body).encode()
+    request = urllib.request.Request(os.environ["URL"] + path, data, headers, method=method)
+    with urllib.request.urlopen(request, timeout=60) as reply:
+        return json.loads(reply.read() or "null")
+
+
+def log_in(name):
+    return call("POST", "/login", body={"name": name, "password": PASSWORD})["token"]
+
+
+def angle_from_quake(place):
+    a, b = math.radians(QUAKE[0]), math.radians(place["latitude"])
+    across = math.radians(place["longitude"] - QUAKE[1])
+    half = math.sin((b - a) / 2) ** 2 + math.cos(a) * math.cos(b) * math.sin(across / 2) ** 2
+    return 2 * math.asin(math.sqrt(half))
+
+
+def true_arrival(station):
+    outer, inner = 6371, 6371 - DEPTH_KM
+    km = math.sqrt(outer**2 + inner**2 - 2 * outer * inner * math.cos(angle_from_quake(station)))
+    return ORIGIN + timedelta(seconds=km / SPEED)
+
+
+rng = random.Random(1)
+stations = [
+    {"code": f"{i:032}", "latitude": rng.uniform(45, 50), "longitude": rng.uniform(-74, -66)}
+    for i in range(200)
+]
+arrivals = {s["code"]: true_arrival(s) + timedelta(seconds=rng.gauss(0, 0.05)) for s in stations}
+misread = set(rng.sample(sorted(arrivals), 20))
+
+
+def work(event, token):
+    """Reads stations until none is left for this analyst, and returns each answer's time."""
+    waits = []
+    while offer := call("POST", f"{event}/claim", token):
+        code = offer["station"]
+        error = 5 if code in misread and not offer["is_second_look"] else 0
+        body = {"arrival": (arrivals[code] + timedelta(seconds=error)).isoformat()}
+        began = time.monotonic()
+        call("POST", f"{event}/stations/{code}/arrival", token, body)
+        waits.append(time.monotonic() - began)
+    return waits
+
+
+server = start()
+try:
+    chief = log_in("chief")
+    names = ["ann", "bo", "cy", "di"]
+    for name in names:
+        call("POST", "/members", chief, {"name": name, "password": PASSWORD})
+    tokens = [log_in(name) for name in names]
+    entered = {
+        "rough_latitude": 47.1, "rough_longitude": -70.9, "depth_km": DEPTH_KM,
+        "wave_speed_km_s": SPEED, "grid_steps": 100, "stations": stations,
+    }
+    event = "/events/" + call("POST", "/events", chief, entered)["id"]
+
+    with ThreadPoolExecutor(len(tokens)) as pool:
+        waits = sum(pool.map(lambda token: work(event, token), tokens), [])
+    waits += work(event, chief)  # The last second looks may be due to the last analyst's readings.
+    print(f"{len(waits)} answers, and the slowest took {max(waits):.2f} s")
+
+    report = call("GET", event, chief)
+    location = report["location"]
+    assert report["looks_wanted"] == 0 and location["station_count"] == 200, location
+    assert angle_from_quake(location) * 6371 < 1, location
+    origin = datetime.fromisoformat(location["origin_time"].replace("Z", "+00:00"))
+    assert abs((origin - ORIGIN).total_seconds()) < 0.1 and location["misfit_s"] < 0.1, location
+    for station in report["stations"]:
+        analysts = [look["analyst"] for look in station["looks"]]
+        assert station["status"] == "read" and len(set(analysts)) == len(analysts), station
+        assert len(analysts) == 2 or station["code"] not in misread, station
+
+    server.kill()
+    server.wait()
+    server = start()
+    assert call("GET", event, chief) == report, "the event changed across a restart"
+
+    server.terminate()
+    assert server.wait(10) == 0, "the server didn't stop cleanly"
+finally:
+    server.kill()
