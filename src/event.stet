@@ -20,7 +20,10 @@ pub type Event {
 }
   claim @stations.size <= max_stations
   // No station is listed twice.
-  claim has_distinct_codes(@stations)
+  // allow(slow-guard): there are at most 200 stations
+  claim every i in 0..@stations.size {
+    every j in i + 1..@stations.size { @stations[i].code != @stations[j].code }
+  }
   // There's a location exactly when four or more stations contribute a reading.
   claim (@location is not none) == (@stations.count(station => station.reading() is not none) >= 4)
 
@@ -35,6 +38,8 @@ fn has_distinct_codes(stations: [Station]) -> Bool {
 pub type BadStations = too_few | too_many | listed_twice
 
 pub fn Event.new(name: Name, setup: Setup, tolerance: Tolerance, stations: [Station]) -> Event {
+  claim succeeds == (4 <= stations.size <= 200 and has_distinct_codes(stations))
+
   if stations.size < min_stations { fail BadStations.too_few }
   if stations.size > max_stations { fail BadStations.too_many }
   if not has_distinct_codes(stations) { fail BadStations.listed_twice }
@@ -43,6 +48,9 @@ pub fn Event.new(name: Name, setup: Setup, tolerance: Tolerance, stations: [Stat
 
 fn readings_of(stations: [Station]) -> List<Reading> {
   claim result.size == stations.count(station => station.reading() is not none)
+  claim every reading in result {
+    stations.any(station => identical(station.reading(), some(reading)))
+  }
 
   stations.filter_map(station => station.reading())
 }

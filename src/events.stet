@@ -32,6 +32,10 @@ data NewEvent is Json {
 }
 
 fn NewEvent.to_event(self) -> Event {
+  claim if succeeds {
+    every station in result.stations { station.looks.is_empty() }
+  }
+
   setup = Setup {
     rough_position: Position { latitude: @rough_latitude, longitude: @rough_longitude },
     depth_km: @depth_km,
@@ -58,9 +62,8 @@ fn explain(problem: BadStations) -> error.Error {
 }
 
 fn create(caller: Staff<Text>, request: Request, new: NewEvent) -> Response {
-  entered = new.to_event()
   database.write(request, caller, (state, tx) => {
-    id = tx.new_id()
+    (id, entered) = (tx.new_id(), new.to_event())
     state.events.insert(id, entered)
     Created(report.report_event(id, entered, [], tx.members)).respond()
   })

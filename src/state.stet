@@ -43,14 +43,18 @@ pub State is saved_state.Stored {
       was is not none or tx.role >= Role.seismologist.rank
     })
 
-    tx.guard_rule("only a seismologist enters an event", entered_by_seismologist)
+    kept_entered_by_seismologist =
+      tx.keeps_rule("only a seismologist enters an event", entered_by_seismologist)
+    proved require kept_entered_by_seismologist
 
-    history_kept = events.all_changes(before.events, (_, was, now) => {
+    history_intact = events.all_changes(before.events, (_, was, now) => {
       earlier = was else return true
       now is some(later) and keeps_history(earlier, later)
     })
 
-    tx.guard_rule("an event and its answers are never removed or rewritten", history_kept)
+    kept_history_intact =
+      tx.keeps_rule("an event and its answers are never removed or rewritten", history_intact)
+    proved require kept_history_intact
 
     answered_by_holder = events.all_changes(before.events, (id, was, now) => {
       later = now else return true
@@ -62,7 +66,9 @@ pub State is saved_state.Stored {
       }
     })
 
-    tx.guard_rule("only a station's holder answers for it, in their own name", answered_by_holder)
+    kept_answered_by_holder =
+      tx.keeps_rule("only a station's holder answers for it, in their own name", answered_by_holder)
+    proved require kept_answered_by_holder
 
     claims_respected = claims.all_changes(before.claims, (analyst, was, now) => {
       analyst == tx.user_id or (now is none and was is some(held) and held.expires_at <= tx.now)
@@ -77,7 +83,8 @@ pub State is saved_state.Stored {
       })
     })
 
-    tx.guard_rule("nobody claims a station that they've already read", fresh_eyes)
+    kept_fresh_eyes = tx.keeps_rule("nobody claims a station that they've already read", fresh_eyes)
+    proved require kept_fresh_eyes
   }
 }
 

@@ -37,6 +37,11 @@ pub fn Station.new(code: Code, position: Position) -> Station { Station { code, 
 
 // The one reading that the station contributes, if it has any. A second look replaces the first.
 pub fn Station.reading(self) -> Reading? {
+  claim (result is not none) == (@looks.last()?.answer is some(:arrival(_)))
+  claim if result is some(given) {
+    identical(given.position, @position) and @looks.last()?.answer == some(:arrival(given.arrival))
+  }
+
   :arrival(arrival) = (try @looks.last()).answer else return none
   Reading { position: @position, arrival }
 }
