@@ -119,7 +119,7 @@ pub data EventReport {
 }
 
 pub fn report_event(id: Str, event: Event, claimed: [Code], people: Members) -> EventReport {
-  claim if result.location is not none { event.stations.count(it => it.reading() is not none) >= 4 }
+  claim (result.location is not none) == (event.stations.count(it => it.reading() is not none) >= 4)
 
   EventReport {
     id,
@@ -140,7 +140,7 @@ pub fn report_event(id: Str, event: Event, claimed: [Code], people: Members) -> 
 pub data EventSummary { id: Text, name: Text, looks_wanted: Int, location: LocationReport? }
 
 pub fn summarize(id: Str, event: Event) -> EventSummary {
-  claim if result.location is not none { event.stations.count(it => it.reading() is not none) >= 4 }
+  claim (result.location is not none) == (event.stations.count(it => it.reading() is not none) >= 4)
 
   looks_wanted = event.stations.count(station => event.wants_look(station))
   EventSummary { id, name: event.name, looks_wanted, location: report_location(event) }
