@@ -1,3 +1,95 @@
 # Earthquake arrival picking queue
 
 An HTTP service that asks analysts for the station readings that would best pin down an earthquake.
+A seismologist enters an event. Analysts claim its stations one at a time, widest uncovered direction
+first, and give each an arrival time or report it unreadable. From the fourth reading on, every answer
+relocates the event on a grid, and readings that fit badly go to another analyst for a second look.
+
+## Running it
+
+    stet build
+    ADMIN_NAME=chief ADMIN_PASSWORD='a long password' tmp/main
+
+That makes the first account, listens on 127.0.0.1:8080 (`HOST`, `PORT`) and saves in data/ (`DATA`).
+In another shell:
+
+    url=http://127.0.0.1:8080
+    field() { python3 -c "import json, sys; print(json.load(sys.stdin)['$1'])"; }
+    log_in() { curl -s $url/login -d name=$1 -d 'password=a long password' | field token; }
+
+    chief="Authorization: Bearer $(log_in chief)"
+    curl -s $url/members -H "$chief" --json '{"name": "ann", "password": "a long password"}'
+    event=$url/events/$(curl -s $url/events -H "$chief" --json '{
+      "rough_latitude": 46, "rough_longitude": -75, "wave_speed_km_s": 6, "stations": [
+        {"code": "N", "latitude": 46.4, "longitude": -75}, {"code": "E", "latitude": 46, "longitude": -74},
+        {"code": "S", "latitude": 45.4, "longitude": -75}, {"code": "W", "latitude": 46, "longitude": -75.8}
+      ]}' | field id)
+
+    ann="Authorization: Bearer $(log_in ann)"
+    for seconds in 08.33 10.64 11.61 11.84; do    # she's offered N, S, W and E
+      code=$(curl -s -X POST $event/claim -H "$ann" | field station)
+      curl -s $event/stations/$code/arrival -H "$ann" --json "{\"arrival\": \"2026-03-01T08:00:${seconds}Z\"}"
+    done
+
+The first three replies have `"location":null`, and the last has:
+
+    "location":{"latitude":45.96399,"longitude":-74.90944,"depth_km":10,"origin_time":"2026-03-01T08:00:00.002Z",
+      "misfit_s":0.004,"rms_s":0.005,"station_count":4,"gap_deg":100.0,"is_on_grid_edge":false}
+
+## Routes
+
+| Route | Who | What it does |
+|-|-|-|
+| `POST /events` | seismologist | Enters an event (below) |
+| `GET /events?from=&limit=` | signed in | Lists events, newest first, each with its `location` and `looks_wanted`. Pass a page's `next` as `from` |
+| `GET /events/:id` | signed in | Adds each station's direction, residual, looks and `status`: `unread`, `claimed`, `read`, `needs_second_look`, `fits_badly` (after two looks) or `unreadable` |
+| `POST /events/:id/claim` | signed in | Claims the next station, or gives 204 if there's none for you |
+| `GET /claim`, `DELETE /claim` | signed in | Shows your claim, or gives the station back |
+| `POST /events/:id/stations/:code/arrival` | its holder | Takes an `arrival` in RFC 3339, and replies with the new location |
+| `POST /events/:id/stations/:code/unreadable` | its holder | Reports the station unreadable, and replies likewise |
+| `POST /members` | seismologist | Adds an account: `name`, `password` and a `role` up to your own (`analyst`, `seismologist`, `admin`) |
+| `PUT /members/:name/access` | a higher role | Takes `enabled`, true or false |
+| `POST /login`, `/logout`, `/password` | | Log in with `name` and `password`. Change it with `old_password` and `password` |
+| `GET /healthz` | anyone | Says whether the server is up |
+
+A write that repeats an `Idempotency-Key` header gets its first reply. Errors are JSON, with `error` and `message`.
+
+| An event's field | Allowed | Default |
+|-|-|-|
+| `stations` | 4 to 200, each with a different `code`, a `latitude` and a `longitude` | |
+| `rough_latitude`, `rough_longitude` | Degrees north and east | |
+| `wave_speed_km_s` | 0.1 to 20 | |
+| `depth_km` | 0 to 800, and it's held fixed | 10 |
+| `grid_spacing_km` | 0.01 to 10 | 1 |
+| `grid_steps` | 1 to 100, to each side of the rough position | 100 |
+| `tolerance_s` | 0.001 to 3600. A larger residual gets a second look | 1 |
+| `name` | Up to 200 bytes | empty |
+
+The location is the grid point with the least mean absolute residual, which is `misfit_s`. Waves go in
+straight lines at one speed, through a spherical Earth, to stations at sea level. `gap_deg` is the widest
+angle without a reading. If `is_on_grid_edge` is true, a better fit may lie outside the grid.
+
+## What's proved, and what isn't
+
+Proved:
+- An event has a location, and its report shows one, exactly when four or more stations contribute a reading.
+- No code is listed twice in an event, and a station contributes at most one reading, from its latest look.
+- A station has at most two looks, by different accounts. Nobody can claim a station that they've read.
+- The station that's chosen for an analyst is available to them, no available one is in a wider uncovered arc,
+  and one is chosen whenever any is available.
+- After each answer, no grid point has a lower misfit than the location's.
+- No route removes an event, or removes or rewrites an answer. Only a station's holder answers for it, and only
+  a seismologist or an admin enters an event.
+
+Checked on every write: a station has one holder, and nobody else can end a claim before it expires.
+Claims are stored by analyst, so nobody can have two.
+
+Only tested:
+- The arithmetic that those proofs take as given: azimuths, travel times, the origin time and a point's misfit.
+- Which stations count as claimed, covering or ill-fitting, and that the analyst is handed the chosen one.
+  A plain model of the queue checks these.
+- The other numbers in a report, the JSON, and the accounts.
+- That acknowledged answers survive crashes, power cuts and full disks, and that simultaneous analysts don't collide.
+- The largest event, 200 stations on 201 by 201 points. An answer to it takes about 50 ms.
+
+NOTES.md has the open questions and the smaller rules.
