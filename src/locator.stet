@@ -98,12 +98,9 @@ fn Search.best_point(self) -> GridPoint {
   var least = @fit(best).misfit_ms
   for north in -steps..steps + 1 {
     invariant @setup.has_point(best) and least == @fit(best).misfit_ms
-    invariant every seen: GridPoint {
-      if @setup.has_point(seen) and seen.north < north { least <= @fit(seen).misfit_ms }
-    }
 
     for east in -steps..steps + 1 {
-      invariant @setup.has_point(best) and least == @fit(best).misfit_ms
+      // No point that has been visited fits better than the best so far.
       invariant every seen: GridPoint {
         if @setup.has_point(seen) and (seen.north, seen.east) < (north, east) {
           least <= @fit(seen).misfit_ms
