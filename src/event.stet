@@ -52,6 +52,14 @@ fn readings_of(stations: [Station]) -> List<Reading> {
     stations.any(station => identical(station.reading(), some(reading)))
   }
 
+  // Each station's reading has a place of its own, so none is left out and none is counted twice.
+  claim every at, station in stations {
+    if station.reading() is some(reading) {
+      place = stations[..at].count(earlier => earlier.reading() is not none)
+      identical(result.get(place), some(reading))
+    }
+  }
+
   stations.filter_map(station => station.reading())
 }
 

@@ -104,6 +104,21 @@ test "a second look replaces the first, and there's no third even if it fits no 
   expect event.next_code(analyst: "cy") == "nothing"
 }
 
+test "the readings are each station's latest arrival, once, even if two are alike" {
+  twin = Station("N2", samples.stations[3].position)
+  var event = Event("", samples.setup, 1, samples.stations + [twin])
+  for (code, seconds) in [("N2", 7), ("S", 9), ("E", 8), ("N", 7)] {
+    event.answer(code, :arrival(origin_time + 1s * seconds))
+  }
+
+  event.answer("W", :unreadable)
+  event.answer("S", :arrival(origin_time + 6s), "bo")
+  expect event.readings() == [("E", 8), ("S", 6), ("N", 7), ("N2", 7)].map(((code, seconds)) => {
+    position = event.stations[event.position_of(code)].position
+    Reading { position, arrival: origin_time + 1s * seconds }
+  })
+}
+
 test "a second look that finds the station unreadable can take the location away" {
   var event = new_event()
   for code in ["S", "W", "E"] { event.pick(code) }
