@@ -88,10 +88,16 @@ pub State is saved_state.Stored {
   }
 }
 
+// Only looks may be added, and the location may move with them.
 fn keeps_history(earlier: Event, later: Event) -> Bool {
-  later.setup == earlier.setup
-    and later.stations.size == earlier.stations.size
-    and every at, station in earlier.stations { keeps_looks(station, later.stations[at]) }
+  // A new field won't compile until it's listed here.
+  Event { name, setup, tolerance, stations, location: _ } = earlier
+
+  later.name == name
+    and later.setup == setup
+    and later.tolerance == tolerance
+    and later.stations.size == stations.size
+    and every at, station in stations { keeps_looks(station, later.stations[at]) }
 }
 
 fn keeps_looks(earlier: Station, later: Station) -> Bool {

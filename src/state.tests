@@ -1,5 +1,6 @@
 // These tests break each rule in `State.rules` on purpose. The routes never do, so nothing else
 // would notice if a rule were weakened or removed.
+import ./locator { Setup }
 import ./samples
 import ./station { Answer, Look }
 
@@ -64,6 +65,26 @@ test "an event and its answers are never removed or rewritten" {
   expect not is_allowed(before, "ann", :admin, state => {
     put_answer(edit state, "N", "ann", :arrival(samples.origin_time))
   })
+}
+
+test "an event can't be edited" {
+  var before = State {}
+  before.events.put("e", samples.new_event())
+  (setup, stations) = (samples.setup, samples.stations)
+  (first, others) = (stations[0], stations[1..])
+  unchanged = Event("Sample", setup, 1, stations)
+  expect is_allowed(before, "ann", :admin, state => state.events.put("e", unchanged))
+
+  edited = each(
+    Event("Renamed", setup, 1, stations),
+    Event("Sample", setup, 2, stations),
+    Event("Sample", Setup { ..setup, wave_speed_km_s: 5.0 }, 1, stations),
+    Event("Sample", setup, 1, others),
+    Event("Sample", setup, 1, stations + [Station("X", first.position)]),
+    Event("Sample", setup, 1, [Station("X", first.position)] + others),
+    Event("Sample", setup, 1, [Station(first.code, samples.quake)] + others),
+  )
+  expect not is_allowed(before, "ann", :admin, state => state.events.put("e", edited))
 }
 
 test "nobody claims a station that they've already read" {
