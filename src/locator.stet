@@ -90,7 +90,7 @@ fn median(edit values: [Int]) -> Int {
 fn Search.best_point(self) -> GridPoint {
   claim @setup.has_point(result)
   claim every other: GridPoint {
-    if @setup.has_point(other) { @fit(result).misfit_ms <= @fit(other).misfit_ms }
+    if @setup.has_point(other) { @is_no_worse(result, other) }
   }
 
   steps = @setup.grid_steps
@@ -100,10 +100,10 @@ fn Search.best_point(self) -> GridPoint {
     invariant @setup.has_point(best) and least == @fit(best).misfit_ms
 
     for east in -steps..steps + 1 {
-      // No point that has been visited fits better than the best so far.
+      // No point that has been visited is better than the best so far.
       invariant every seen: GridPoint {
         if @setup.has_point(seen) and (seen.north, seen.east) < (north, east) {
-          least <= @fit(seen).misfit_ms
+          @is_no_worse(best, seen)
         }
       }
 
@@ -119,6 +119,13 @@ fn Search.best_point(self) -> GridPoint {
   best
 }
 
+// The point fits better than the other, or as well and is no farther from the rough position.
+spec fn Search.is_no_worse(self, point: GridPoint, other: GridPoint) -> Bool {
+  (@fit(point).misfit_ms, point.steps_squared()) <= (@fit(other).misfit_ms, other.steps_squared())
+}
+
+spec fn GridPoint.steps_squared(self) -> Int { @east * @east + @north * @north }
+
 fn GridPoint.is_nearer_than(self, other: GridPoint) -> Bool {
   @east * @east + @north * @north < other.east * other.east + other.north * other.north
 }
@@ -133,10 +140,11 @@ pub fn locate(setup: Setup, readings: [Reading]) -> Location? {
   Location { point, origin_time: Moment.from_ms(search.fit(point).origin_ms) }
 }
 
-// The point is on the grid, and no other point there fits the readings better.
+// The point is on the grid. No other point there fits the readings better, and none that fits as
+// well is nearer the rough position.
 pub spec fn is_best_point(setup: Setup, readings: [Reading], point: GridPoint) -> Bool {
   search = Search(setup, readings)
   setup.has_point(point) and every other: GridPoint {
-    if setup.has_point(other) { search.fit(point).misfit_ms <= search.fit(other).misfit_ms }
+    if setup.has_point(other) { search.is_no_worse(point, other) }
   }
 }

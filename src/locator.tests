@@ -47,6 +47,35 @@ test "readings that fit every point equally well leave the event at its rough po
   expect located([same, same, same, same]).point == GridPoint { east: 0, north: 0 }
 }
 
+// Stations at just two places fix the quake along the line between them, and not across it. So a
+// whole row or column ties, and its nearest point is neither the first tried nor the last.
+test "of points that fit equally well, the one nearest the rough position is chosen" {
+  // Only on the equator is a place at the same latitude due east.
+  rough_position = Position { latitude: 0.0, longitude: 0.0 }
+  grid = Setup { ..setup, rough_position, grid_spacing_km: 0.05, grid_steps: 6 }
+  steps = each(-4, 4)
+  (places, nearest, ends) = each(
+    (
+      [(0.5, 0.0), (-0.5, 0.0)],
+      GridPoint { east: 0, north: steps },
+      [-6, 6].map(east => GridPoint { east, north: steps }),
+    ),
+    (
+      [(0.0, 0.5), (0.0, -0.5)],
+      GridPoint { east: steps, north: 0 },
+      [-6, 6].map(north => GridPoint { east: steps, north }),
+    ),
+  )
+
+  readings = (places[..] + places).map(((latitude, longitude)) => {
+    position = Position { latitude, longitude }
+    Reading { position, arrival: arrival_at(position, grid.epicentre(nearest)) }
+  })
+
+  expect ends.all(end => least_misfit_ms(grid, end, readings) == 0)
+  expect locate(grid, readings)?.point == nearest
+}
+
 type Delay = Int where -5_000 <= it <= 5_000
 
 // The least misfit that any origin time gives a point. One reading is always fitted exactly at the
