@@ -73,9 +73,7 @@ pub fn Event.find_station(self, code: Str) -> Int? {
 pub fn Event.record(edit self, at: Int, look: Look) {
   require 0 <= at < @stations.size and @stations[at].accepts_look(look.analyst)
   claim @stations[at].looks == (old @stations)[at].looks + [look]
-  claim if @location is some(location) {
-    locator.is_best_point(@setup, @readings(), location.point)
-  }
+  claim if @location is some(location) { locator.is_best_location(@setup, @readings(), location) }
 
   @stations[at].add_look(look)
   @location = locator.locate(@setup, readings_of(@stations))

@@ -71,6 +71,10 @@ fn Search.new(setup: Setup, readings: [Reading]) -> Search {
 data Fit { origin_ms: Int, misfit_ms: Int }
 
 fn Search.fit(self, point: GridPoint) -> Fit {
+  claim result.misfit_ms == @arrivals.sum(((station, ms)) => {
+    (ms - @setup.travel_ms(@setup.source(@compass, point), station) - result.origin_ms).abs()
+  })
+
   source = @setup.source(@compass, point)
   var origins = @arrivals.map(((station, ms)) => ms - @setup.travel_ms(source, station))
   origin_ms = median(edit origins)
@@ -79,6 +83,8 @@ fn Search.fit(self, point: GridPoint) -> Fit {
 
 // Reorders the values. Of an even number, it's halfway between the middle two.
 fn median(edit values: [Int]) -> Int {
+  claim is_permutation(values, old values)
+
   middle = values.size / 2
   sorted.select_nth(edit values, middle, (a, b) => a < b)
   if values.size % 2 == 1 { return values[middle] }
@@ -132,7 +138,13 @@ fn GridPoint.is_nearer_than(self, other: GridPoint) -> Bool {
 
 pub fn locate(setup: Setup, readings: [Reading]) -> Location? {
   claim (result is not none) == (readings.size >= 4)
-  claim if result is some(location) { is_best_point(setup, readings, location.point) }
+  claim if result is some(location) { is_best_location(setup, readings, location) }
+
+  // The misfit that the search makes least is the sum of the residuals that analysts are shown.
+  claim if result is some(location) {
+    readings.sum(reading => setup.residual_ms(location, reading).abs())
+      == Search(setup, readings).fit(location.point).misfit_ms
+  }
 
   if readings.size < min_stations { return none }
   search = Search(setup, readings)
@@ -140,11 +152,13 @@ pub fn locate(setup: Setup, readings: [Reading]) -> Location? {
   Location { point, origin_time: Moment.from_ms(search.fit(point).origin_ms) }
 }
 
-// The point is on the grid. No other point there fits the readings better, and none that fits as
-// well is nearer the rough position.
-pub spec fn is_best_point(setup: Setup, readings: [Reading], point: GridPoint) -> Bool {
+// The location is on the grid, with the origin time that was fitted for its point. No other point
+// there fits the readings better, and none that fits as well is nearer the rough position.
+pub spec fn is_best_location(setup: Setup, readings: [Reading], location: Location) -> Bool {
   search = Search(setup, readings)
-  setup.has_point(point) and every other: GridPoint {
-    if setup.has_point(other) { search.is_no_worse(point, other) }
-  }
+  setup.has_point(location.point)
+    and location.origin_time.ms() == search.fit(location.point).origin_ms
+    and every other: GridPoint {
+      if setup.has_point(other) { search.is_no_worse(location.point, other) }
+    }
 }

@@ -1,3 +1,4 @@
+import random
 import ./samples { arrival_at, origin_time, setup }
 
 // Exact readings of a quake, at the first few sample stations.
@@ -74,6 +75,22 @@ test "of points that fit equally well, the one nearest the rough position is cho
 
   expect ends.all(end => least_misfit_ms(grid, end, readings) == 0)
   expect locate(grid, readings)?.point == nearest
+}
+
+test "the median of an even number is halfway between the middle two" {
+  var values: List<Int> = [9, -40, 1, 3]
+  expect median(edit values) == 2
+}
+
+// This is what makes it the best origin time. `select_nth` claims too little for a proof.
+test "no more than half of the values are on either side of their median" (seed: u64) {
+  var rng = random.new(seed)
+  (size, spread) = (4 + rng.below(197), [3, 100_000][rng.below(2)])
+  values = List.filled_by(size, _ => rng.below(spread) - spread / 2)
+  var reordered = copy values
+  middle = median(edit reordered)
+  expect values.count(value => value < middle) <= size / 2
+  expect values.count(value => value > middle) <= size / 2
 }
 
 type Delay = Int where -5_000 <= it <= 5_000
