@@ -29,6 +29,20 @@ pub type Event {
 
 pub Event is store.Row
 
+// The location is what a search of the readings would give now. `State.rules` has this proved of
+// every stored event. As a claim on the type, it would cost a search whenever a row is read.
+pub spec fn Event.is_up_to_date(self) -> Bool {
+  locator.locate(@setup, @readings()) returns _
+    and identical(@location, locator.locate(@setup, @readings()))
+}
+
+pub proof fn up_to_date_is_best(event: Event) {
+  require event.is_up_to_date()
+  claim if event.location is some(location) {
+    locator.is_best_location(event.setup, event.readings(), location)
+  }
+}
+
 fn has_distinct_codes(stations: [Station]) -> Bool {
   every i in 0..stations.size {
     every j in 0..i { stations[i].code != stations[j].code }
@@ -39,6 +53,7 @@ pub type BadStations = too_few | too_many | listed_twice
 
 pub fn Event.new(name: Name, setup: Setup, tolerance: Tolerance, stations: [Station]) -> Event {
   claim succeeds == (4 <= stations.size <= 200 and has_distinct_codes(stations))
+  claim if succeeds { result.is_up_to_date() }
 
   if stations.size < min_stations { fail BadStations.too_few }
   if stations.size > max_stations { fail BadStations.too_many }
@@ -74,6 +89,7 @@ pub fn Event.record(edit self, at: Int, look: Look) {
   require 0 <= at < @stations.size and @stations[at].accepts_look(look.analyst)
   claim @stations[at].looks == (old @stations)[at].looks + [look]
   claim if @location is some(location) { locator.is_best_location(@setup, @readings(), location) }
+  claim @is_up_to_date()
 
   @stations[at].add_look(look)
   @location = locator.locate(@setup, readings_of(@stations))

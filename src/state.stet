@@ -85,8 +85,21 @@ pub State is saved_state.Stored {
 
     kept_fresh_eyes = tx.keeps_rule("nobody claims a station that they've already read", fresh_eyes)
     proved require kept_fresh_eyes
+
+    // What follows would be too slow to test at each write, so it's only proved.
+    if not tx.skips_proof {
+      proved require if before.are_events_up_to_date() { after.are_events_up_to_date() }
+    }
   }
 }
+
+spec fn State.are_events_up_to_date(self) -> Bool {
+  every id: Text {
+    if @events.row(id) is some(event) { event.is_up_to_date() }
+  }
+}
+
+pub proof fn new_state_is_valid() { claim State {}.are_events_up_to_date() }
 
 // Only looks may be added, and the location may move with them.
 fn keeps_history(earlier: Event, later: Event) -> Bool {
