@@ -22,6 +22,20 @@ fn clockwise(from: Azimuth, to: Azimuth) -> Azimuth { (to - from).floor_mod(full
 pub fn gap_around(covered: [Azimuth], direction: Azimuth) -> Gap {
   claim 0 <= result.left and 0 <= result.right and result.width() <= full_turn
   claim is_uncovered(covered, direction, result)
+
+  // A covered direction isn't in the gap that it borders.
+  claim if covered.has(direction) {
+    result.width() == 0
+  } else {
+    0 < result.left and 0 < result.right
+  }
+
+  // Each end is a covered direction, so the arc isn't just the right width, but in the right place.
+  claim if not covered.is_empty() {
+    covered.has((direction - result.left).floor_mod(full_turn))
+      and covered.has((direction + result.right).floor_mod(full_turn))
+  }
+
   claim every other: Gap {
     if 0 < other.left
         and 0 < other.right

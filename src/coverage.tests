@@ -27,6 +27,12 @@ test "a station in a covered direction comes last, but is still offered" {
   expect choose([0, 10], [toward(0)]) == 0
 }
 
+test "within a gap, the direction counts first, then the distance, then the order of entry" {
+  expect choose([0], [toward(1700, 10), toward(1800, 90)]) == 1
+  expect choose([0], [toward(1700, 90), toward(1900, 10), toward(1700, 20)]) == 1
+  expect choose([0], [toward(100), toward(1900), toward(1700), toward(1900)]) == 1
+}
+
 test "the azimuthal gap is one more than the longest run of uncovered directions" (
   covered: List<Azimuth>,
 ) {
