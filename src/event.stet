@@ -106,7 +106,17 @@ pub fn Event.fits_badly(self, station: Station) -> Bool {
 
 // This isn't stored, so a reading that was blamed wrongly is cleared once later ones vindicate it.
 pub fn Event.needs_second_look(self, station: Station) -> Bool {
+  claim result == (station.looks is [only] and @misses(station, only))
+
   station.looks.size == 1 and @fits_badly(station)
+}
+
+// The look gives an arrival that's further than the tolerance from what the location predicts.
+spec fn Event.misses(self, station: Station, look: Look) -> Bool {
+  location = @location else return false
+  :arrival(arrival) = look.answer else return false
+  residual_ms = @setup.residual_ms(location, Reading { position: station.position, arrival })
+  not (-@tolerance.units <= residual_ms <= @tolerance.units)
 }
 
 // Where directions are measured from: the location, or until there is one, the rough position.
@@ -115,6 +125,11 @@ pub fn Event.centre(self) -> Position {
 }
 
 pub fn Event.bearing(self, station: Station) -> Bearing {
+  claim result.azimuth == match @location {
+    some(location) => @setup.epicentre(location.point).azimuth_to(station.position)
+    none => @setup.rough_position.azimuth_to(station.position)
+  }
+
   centre = @centre()
   metres = (centre.km_to(station.position) * 1000.0).round().to_int() else panic("it's finite")
   Bearing { azimuth: centre.azimuth_to(station.position), distance_m: metres }
@@ -124,10 +139,26 @@ pub fn Event.bearing(self, station: Station) -> Bearing {
 // cover their directions already, or analysts who claim together would all be sent the same way.
 // A reading that's in doubt doesn't, so its second look competes on equal terms.
 fn Event.covers(self, station: Station, claimed: [Code]) -> Bool {
+  claim if claimed.has(station.code) {
+    result
+  } else {
+    result == match station.looks {
+      [] => false
+      [only] => only.answer is :arrival(_) and not @misses(station, only)
+      [_, second, ..] => second.answer is :arrival(_)
+    }
+  }
+
   claimed.has(station.code) or (station.reading() is not none and not @needs_second_look(station))
 }
 
 fn Event.covered(self, claimed: [Code]) -> List<Azimuth> {
+  claim every azimuth: Azimuth {
+    result.has(azimuth) == @stations.any(
+      station => @covers(station, claimed) and @bearing(station).azimuth == azimuth
+    )
+  }
+
   @stations.filter(station => @covers(station, claimed)).map(station => @bearing(station).azimuth)
 }
 
@@ -136,6 +167,16 @@ pub fn Event.wants_look(self, station: Station) -> Bool {
 }
 
 fn Event.is_available(self, station: Station, analyst: Str, claimed: [Code]) -> Bool {
+  claim if claimed.has(station.code) {
+    not result
+  } else {
+    result == match station.looks {
+      [] => true
+      [only] => @misses(station, only) and only.analyst != analyst
+      else => false
+    }
+  }
+
   @wants_look(station) and station.accepts_look(analyst) and not claimed.has(station.code)
 }
 
