@@ -7,16 +7,70 @@ const claim_lifetime = 30m
 
 // The stations of an event that somebody is working on.
 pub fn claimed_stations(state: State, event_id: Str, now: Moment) -> List<Code> {
-  state.claims
-    .all_by(it => it.station)
-    .under(event_id)
-    .values()
-    .filter(held => held.is_live(now))
-    .map(held => held.station)
+  claim every analyst: Text {
+    if state.claims.row(analyst) is some(held) and is_live_on(held, event_id, now) {
+      result.has(held.station)
+    }
+  }
+
+  claim every code in result {
+    any _, held in state.claims.contents() {
+      is_live_on(held, event_id, now) and held.station == code
+    }
+  }
+
+  on_event = state.claims.all_by(it => it.station).under(event_id).values()
+  prove every held in on_event { held.event_id == event_id }
+  prove every held in on_event {
+    any _, row in state.claims.contents() { identical(row, held) }
+  }
+
+  prove every held in on_event {
+    any (_, row) in state.claims.entries() { identical(row, held) }
+  }
+
+  on_event.filter(held => held.is_live(now)).map(held => held.station)
+}
+
+spec fn is_live_on(held: Claim, event_id: Str, now: Moment) -> Bool {
+  held.event_id == event_id and now < held.expires_at
+}
+
+spec fn live_claim(state: State, analyst: Str, now: Moment) -> Claim? {
+  held = try state.claims.row(analyst)
+  if now < held.expires_at { held } else { none }
 }
 
 // Returns none if no station is available. Asking again gives the claim that the analyst has.
 pub fn claim_next(edit state: State, event_id: Str, analyst: Str, now: Moment) -> Claim? {
+  claim fails
+    == ((old state).events.row(event_id) is none
+      or (live_claim(old state, analyst, now) is some(held) and held.event_id != event_id))
+
+  // The reply is the claim that's stored.
+  claim if succeeds and result is some(given) {
+    given.event_id == event_id and state.claims.row(analyst) == some(given)
+  }
+
+  // An analyst who's free gets the station that `next_station` chooses, if it chooses one.
+  claim if succeeds and (old state).events.row(event_id) is some(event) {
+    match live_claim(old state, analyst, now) {
+      some(held) => result == some(held)
+      none => result?.station
+        == event.next_station(analyst, claimed_stations(old state, event_id, now))?.code
+    }
+  }
+
+  // Nobody who's at work loses their station, or finds a colleague on it.
+  claim every other: Text {
+    if other != analyst and live_claim(old state, other, now) is some(theirs) {
+      state.claims.row(other) == some(theirs)
+        and if succeeds and result is some(given) and live_claim(old state, analyst, now) is none {
+          (given.event_id, given.station) != (theirs.event_id, theirs.station)
+        }
+    }
+  }
+
   event = error.found(state.events.get(event_id))
   if state.claims.get(analyst) is some(held) and held.is_live(now) {
     if held.event_id == event_id { return held }

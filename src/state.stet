@@ -74,7 +74,9 @@ pub State is saved_state.Stored {
       analyst == tx.user_id or (now is none and was is some(held) and held.expires_at <= tx.now)
     })
 
-    tx.guard_rule("only its analyst changes a claim, until it expires", claims_respected)
+    kept_claims_respected =
+      tx.keeps_rule("only its analyst changes a claim, until it expires", claims_respected)
+    proved require kept_claims_respected
 
     fresh_eyes = claims.all_changes(before.claims, (analyst, _, now) => {
       held = now else return true
