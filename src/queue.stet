@@ -92,6 +92,29 @@ pub fn claim_next(edit state: State, event_id: Str, analyst: Str, now: Moment) -
 
 // Records a look, and ends the claim that it answers.
 pub fn answer(edit state: State, event_id: Str, code: Str, look: Look) {
+  // A holder's answer is refused only if it's in the future. An expired claim is enough.
+  claim succeeds
+    == ((old state).events.row(event_id) is some(before)
+      and before.stations.any(station => station.code == code)
+      and (old state).holds(look.analyst, event_id, code)
+      and not (look.answer is :arrival(time) and time > look.answered_at))
+
+  // It's stored as it was given, at that station and no other.
+  claim if succeeds and (old state).events.row(event_id) is some(before) {
+    state.events.differs_only_at((old state).events, event_id)
+      and state.events.row(event_id) is some(after)
+      and after.stations.size == before.stations.size
+      and every at, station in before.stations {
+        after.stations[at].looks
+          == if station.code == code { station.looks + [look] } else { station.looks }
+      }
+  }
+
+  claim if succeeds {
+    state.claims.row(look.analyst) is none
+      and state.claims.differs_only_at((old state).claims, look.analyst)
+  }
+
   var event = error.found(state.events.get(event_id))
   at = error.found(event.find_station(code))
   if not state.holds(look.analyst, event_id, code) {
