@@ -2,6 +2,7 @@
 import server/saved_state { Tx }
 import server/store
 import ./event { Event }
+import ./queue
 import ./role { Role }
 import ./station { Code, Station }
 
@@ -91,6 +92,7 @@ pub State is saved_state.Stored {
     // What follows would be too slow to test at each write, so it's only proved.
     if not tx.skips_proof {
       proved require if before.are_events_up_to_date() { after.are_events_up_to_date() }
+      proved require new_claims_were_chosen(before, after, tx.now)
     }
   }
 }
@@ -99,6 +101,29 @@ spec fn State.are_events_up_to_date(self) -> Bool {
   every id: Text {
     if @events.row(id) is some(event) { event.is_up_to_date() }
   }
+}
+
+// Whoever comes to hold a station holds the one that `next_station` chooses for them.
+spec fn new_claims_were_chosen(before: State, after: State, now: Moment) -> Bool {
+  every analyst: Text {
+    if after.claims.row(analyst) is some(held)
+        and not before.holds(analyst, held.event_id, held.station) {
+      before.events.row(held.event_id) is some(event)
+        and queue.claimed_stations(before, held.event_id, now) returns _
+        and is_chosen(
+          event,
+          analyst,
+          queue.claimed_stations(before, held.event_id, now),
+          held.station,
+        )
+    }
+  }
+}
+
+spec fn is_chosen(event: Event, analyst: Str, claimed: [Code], code: Str) -> Bool {
+  claimed.size <= Size.max_items()
+    and event.next_station(analyst, claimed) returns _
+    and event.next_station(analyst, claimed)?.code == code
 }
 
 pub proof fn new_state_is_valid() { claim State {}.are_events_up_to_date() }
