@@ -84,6 +84,7 @@ pub fn claim_next(edit state: State, event_id: Str, analyst: Str, now: Moment) -
     state.claims.remove(late_analyst)
   }
 
+  prove every other: Text { not state.holds(other, event_id, station.code) }
   is_second_look = not station.looks.is_empty()
   held = Claim { event_id, station: station.code, is_second_look, expires_at: now + claim_lifetime }
   state.claims.put(analyst, held)

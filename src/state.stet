@@ -92,6 +92,7 @@ pub State is saved_state.Stored {
     // What follows would be too slow to test at each write, so it's only proved.
     if not tx.skips_proof {
       proved require if before.are_events_up_to_date() { after.are_events_up_to_date() }
+      proved require if before.has_sound_claims() { after.has_sound_claims() }
       proved require new_claims_were_chosen(before, after, tx.now)
     }
   }
@@ -100,6 +101,22 @@ pub State is saved_state.Stored {
 spec fn State.are_events_up_to_date(self) -> Bool {
   every id: Text {
     if @events.row(id) is some(event) { event.is_up_to_date() }
+  }
+}
+
+// Each claim, expired or not, is for a station that nobody else holds and that will take its
+// holder's look. So an answer can't fail the `require` in `Event.record`.
+pub spec fn State.has_sound_claims(self) -> Bool {
+  every analyst: Text {
+    if @claims.row(analyst) is some(held) {
+      @events.row(held.event_id) is some(event)
+        and event.stations.any(
+          station => station.code == held.station and station.accepts_look(analyst)
+        )
+        and every other: Text {
+          other == analyst or not @holds(other, held.event_id, held.station)
+        }
+    }
   }
 }
 
@@ -126,7 +143,10 @@ spec fn is_chosen(event: Event, analyst: Str, claimed: [Code], code: Str) -> Boo
     and event.next_station(analyst, claimed)?.code == code
 }
 
-pub proof fn new_state_is_valid() { claim State {}.are_events_up_to_date() }
+pub proof fn new_state_is_valid() {
+  claim State {}.are_events_up_to_date()
+  claim State {}.has_sound_claims()
+}
 
 // Only looks may be added, and the location may move with them.
 fn keeps_history(earlier: Event, later: Event) -> Bool {
