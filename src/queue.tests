@@ -1,92 +1,165 @@
-// Analysts claim, answer and wander off in any order. After each step, the queue is compared with a
-// plain model that knows who holds what and who has answered what.
+// Analysts claim, answer and wander off in any order, on two events at once. After each step, the
+// queue is compared with a plain model that knows who holds what and who has answered what.
 import ./earth { Position }
 import ./event { Event }
+import ./locator { Reading }
 import ./report
 import ./samples
-import ./station { Answer }
+import ./station { Answer, Station }
 
 type Analyst = ann | bo | cy
+type EventId = e1 | e10  // One begins with the other, which a search by prefix would confuse.
 type Skill = exact | late | early | gives_up
-type Step = take_one(Analyst) | finish(Analyst, Skill) | give_back(Analyst) | idle
 
-// Stations are known by their position in the sample.
-data Hold { analyst: Analyst, at: Int, since: Moment }
-data Given { analyst: Analyst, at: Int, answer: Answer }
+type Step =
+  | take_one(Analyst, EventId)
+  | finish(Analyst, EventId, Skill)
+  | intrude(Analyst, EventId, At)
+  | give_back(Analyst)
+  | idle
 
-type Model {
-  now: Moment = samples.origin_time + 1h,
-  holds: List<Hold> = [],
-  answers: List<Given> = [],
+// Stations are known by their position in the event, and both events use the same codes.
+type At = Int where 0 <= it < 8
+
+const everywhere: List<At> = [0, 1, 2, 3, 4, 5, 6, 7]
+
+fn code_of(at: At) -> Text { "S{at}" }
+
+type Network = ring | one_sided | in_lines
+
+fn Network.positions(self) -> List<Position> {
+  degrees: List<(F64, F64)> = match self {
+    :ring => return samples.stations.map(station => station.position)
+    // All are to the north, so the widest gap is most of the circle.
+    :one_sided => [
+      (46.9, -75.1),
+      (46.5, -74.6),
+      (46.7, -75.9),
+      (47.1, -74.8),
+      (46.4, -75.3),
+      (46.8, -74.1),
+      (46.6, -75.0),
+      (47.0, -75.6),
+    ]
+    // Three are due north of the rough position, and two due south. Two pairs share a position.
+    :in_lines => [
+      (46.8, -75.0),
+      (46.4, -75.0),
+      (45.3, -75.0),
+      (46.1, -74.2),
+      (46.4, -75.0),
+      (45.5, -75.0),
+      (46.1, -74.2),
+      (45.9, -75.9),
+    ]
+  }
+
+  degrees.map(((latitude, longitude)) => Position { latitude, longitude })
 }
 
-fn Model.is_held(self, at: Int) -> Bool { @holds.any(it => it.at == at and @now - it.since < 30m) }
+data Hold { analyst: Analyst, id: EventId, at: At, since: Moment }
+data Given { analyst: Analyst, at: At, answer: Answer }
 
-fn Model.arrival(self, at: Int) -> Moment? {
+// What's been said about one event, and where the queue last put it.
+data Sheet { positions: List<Position>, event: Event, answers: List<Given> = [] }
+
+fn Sheet.new(network: Network) -> Sheet {
+  positions = network.positions()
+  stations = everywhere.map(at => Station(code_of(at), positions[at]))
+  Sheet { positions, event: Event("", samples.setup, 1, stations) }
+}
+
+fn Sheet.arrival(self, at: At) -> Moment? {
   if (try @answers.last_where(it => it.at == at)).answer is :arrival(time) { time } else { none }
 }
 
-// The residual comes from the samples' own travel times. The sample's tolerance is a second.
-fn Model.is_doubted(self, event: Event, at: Int) -> Bool {
-  (location, arrival) = (event.location else return false, @arrival(at) else return false)
-  travel = samples.arrival_at(samples.stations[at].position, event.centre()) - samples.origin_time
+fn Sheet.readings(self) -> List<Reading> {
+  everywhere.filter_map(at => Reading { position: @positions[at], arrival: try @arrival(at) })
+}
+
+// The residual comes from the samples' own travel times. The tolerance is a second.
+fn Sheet.is_doubted(self, at: At) -> Bool {
+  (location, arrival) = (@event.location else return false, @arrival(at) else return false)
+  travel = samples.arrival_at(@positions[at], @event.centre()) - samples.origin_time
   @answers.count(it => it.at == at) == 1
     and (arrival - location.origin_time - travel).ms().abs() > 1000
 }
 
-fn Model.may_have(self, event: Event, analyst: Analyst, at: Int) -> Bool {
-  earlier = @answers.filter(it => it.at == at)
-  not @is_held(at)
-    and (earlier.is_empty() or (@is_doubted(event, at) and earlier[0].analyst != analyst))
-}
+fn Sheet.wants_look(self, at: At) -> Bool { @is_doubted(at) or not @answers.any(it => it.at == at) }
 
-fn degrees_toward(from: Position, to: Position) -> F64 {
+// By the textbook formula, and not by the vectors in earth.
+fn Sheet.tenths_toward(self, at: At) -> Int {
+  (from, to) = (@event.centre(), @positions[at])
   (a, b) = (from.latitude.to_radians(), to.latitude.to_radians())
   across = (to.longitude - from.longitude).to_radians()
-  (across.sin() * b.cos()).atan2(a.cos() * b.sin() - a.sin() * b.cos() * across.cos()).to_degrees()
+  angle = (across.sin() * b.cos()).atan2(a.cos() * b.sin() - a.sin() * b.cos() * across.cos())
+  (angle.to_degrees() * 10.0).round().to_int() else panic("it's finite")
 }
 
-// The angle between the covered directions on either side of a station.
-fn Model.gap_at(self, event: Event, at: Int) -> F64 {
-  own = degrees_toward(event.centre(), samples.stations[at].position)
-  var turns = List<F64>()
-  for other, station in samples.stations {
-    if @is_held(other) or (@arrival(other) is not none and not @is_doubted(event, other)) {
-      turns.push((degrees_toward(event.centre(), station.position) - own + 720.0) % 360.0)
-    }
+type Model { sheets: List<Sheet>, now: Moment = samples.origin_time + 1h, holds: List<Hold> = [] }
+
+fn Model.live_holds(self) -> List<Hold> { @holds.filter(it => @now - it.since < 30m) }
+
+fn Model.is_held(self, id: EventId, at: At) -> Bool {
+  @live_holds().any(it => it.id == id and it.at == at)
+}
+
+// The station that NOTES.md says should be offered.
+fn Model.due(self, id: EventId, analyst: Analyst) -> At? {
+  sheet = @sheets[Int(id)]
+  covering = everywhere.filter(at => {
+    @is_held(id, at) or (sheet.arrival(at) is not none and not sheet.is_doubted(at))
+  })
+
+  available = everywhere.filter(at => {
+    sheet.wants_look(at)
+      and not @is_held(id, at)
+      and not sheet.answers.any(it => it.at == at and it.analyst == analyst)
+  })
+
+  available.min_by(at => {
+    turns = covering.map(it => (sheet.tenths_toward(it) - sheet.tenths_toward(at)).floor_mod(3600))
+    (right, left) = (turns.min() else 1800, 3600 - (turns.max() else 1800))
+    gap = if right == 0 { 0 } else { left + right }
+    (-gap, -min(left, right), sheet.event.centre().km_to(sheet.positions[at]), at)
+  })
+}
+
+fn Hold.to_claim(self, model: Model) -> Claim {
+  Claim {
+    event_id: @id.name,
+    station: code_of(@at),
+    is_second_look: model.sheets[Int(@id)].answers.any(it => it.at == @at),
+    expires_at: @since + 30m,
   }
-
-  360.0 - ((turns.max() else 0.0) - (turns.min() else 0.0))
 }
 
-fn stored(state: State) -> Event { state.events.get("e") else panic("the event is there") }
+fn take_one(edit state: State, edit model: Model, analyst: Analyst, id: EventId) {
+  if model.live_holds().first_where(it => it.analyst == analyst) is some(held) {
+    if held.id == id {
+      expect claim_next(edit state, id.name, analyst.name, model.now) == held.to_claim(model)
+    } else {
+      expect claim_next(edit state, id.name, analyst.name, model.now) fails error.Error {
+        status: 409,
+        ..,
+      }
+    }
 
-fn take_one(edit state: State, edit model: Model, analyst: Analyst) {
-  event = copy stored(state)
-  offer = claim_next(edit state, "e", analyst.name, model.now)
-  if model.holds.first_where(it => it.analyst == analyst and model.now - it.since < 30m)
-      is some(held) {
-    expect offer?.station == samples.stations[held.at].code
     return
   }
 
-  available = List.filled_by(8, at => at).filter(at => model.may_have(event, analyst, at))
-  expect (offer is none) == available.is_empty()
-  chosen = event.find_station(offer?.station else return) else panic("it's one of the event's")
-  expect available.has(chosen)
+  due = model.due(id, analyst).map(at => Hold { analyst, id, at, since: model.now })
+  expect claim_next(edit state, id.name, analyst.name, model.now)
+    == due.map(it => it.to_claim(model))
 
-  // The queue rounds each end of a gap to a tenth of a degree, and the model doesn't.
-  for other in available {
-    expect model.gap_at(event, other) <= model.gap_at(event, chosen) + 0.2
-  }
-
-  model.holds.retain(it => it.analyst != analyst and it.at != chosen)
-  model.holds.push(Hold { analyst, at: chosen, since: model.now })
+  hold = due else return
+  model.holds.retain(it => it.analyst != analyst and (it.id, it.at) != (id, hold.at))
+  model.holds.push(hold)
 }
 
 fn finish(edit state: State, edit model: Model, analyst: Analyst, skill: Skill) {
-  at = model.holds.first_where(it => it.analyst == analyst)?.at else return
-  exact = samples.arrival_at(samples.stations[at].position)
+  Hold { id, at, .. } = model.holds.first_where(it => it.analyst == analyst) else return
+  exact = samples.arrival_at(model.sheets[Int(id)].positions[at])
   given: Answer = match skill {
     :exact => :arrival(exact)
     :late => :arrival(exact + 7s)
@@ -95,21 +168,30 @@ fn finish(edit state: State, edit model: Model, analyst: Analyst, skill: Skill) 
   }
 
   look = Look { analyst: analyst.name, answer: given, answered_at: model.now }
-  answer(edit state, "e", samples.stations[at].code, look)
-  model.answers.push(Given { analyst, at, answer: given })
+  answer(edit state, id.name, code_of(at), look)
   model.holds.retain(it => it.analyst != analyst)
+
+  edit sheet = model.sheets[Int(id)]
+  sheet.answers.push(Given { analyst, at, answer: given })
+  sheet.event = state.events.get(id.name) else panic("the event is there")
+  expect sheet.event.location == locator.locate(samples.setup, sheet.readings())
 }
 
 fn take_step(edit state: State, edit model: Model, step: Step) {
   match step {
-    :take_one(analyst) => take_one(edit state, edit model, analyst)
-    :finish(analyst, skill) => {
+    :take_one(analyst, id) => take_one(edit state, edit model, analyst, id)
+    :finish(analyst, id, skill) => {
       // Claiming first takes most runs far enough to reach second looks.
       if not model.holds.any(it => it.analyst == analyst) {
-        take_one(edit state, edit model, analyst)
+        take_one(edit state, edit model, analyst, id)
       }
 
       finish(edit state, edit model, analyst, skill)
+    }
+    :intrude(analyst, id, at) => {
+      if model.holds.any(it => (it.analyst, it.id, it.at) == (analyst, id, at)) { return }
+      look = Look { analyst: analyst.name, answer: :unreadable, answered_at: model.now }
+      expect answer(edit state, id.name, code_of(at), look) fails error.Error { status: 409, .. }
     }
     :give_back(analyst) => if model.holds.any(it => it.analyst == analyst) {
       release(edit state, analyst.name)
@@ -119,22 +201,31 @@ fn take_step(edit state: State, edit model: Model, step: Step) {
   }
 }
 
-test "the queue agrees with a plain model" (steps: [Step; 40]) {
-  var state = State {}, model = Model {}
-  state.events.insert("e", samples.new_event())
+fn expect_agreement(state: State, model: Model) {
+  for id in EventId.all {
+    sheet = model.sheets[Int(id)]
+    expect state.events.get(id.name) == sheet.event
+    expect sheet.event.stations.map(station => station.reading()?.arrival)
+      == everywhere.map(at => sheet.arrival(at))
+
+    (summary, count) = (report.summarize(id.name, sheet.event), sheet.readings().size)
+    expect summary.location?.station_count == if count >= 4 { count } else { none }
+    expect summary.looks_wanted == everywhere.count(at => sheet.wants_look(at))
+    expect claimed_stations(state, id.name, model.now).map(code => Text(code)).sorted()
+      == everywhere.filter(at => model.is_held(id, at)).map(at => code_of(at))
+  }
+
+  for analyst in Analyst.all {
+    expect state.claims.get(analyst.name)
+      == model.holds.first_where(it => it.analyst == analyst).map(it => it.to_claim(model))
+  }
+}
+
+test "the queue agrees with a plain model" (networks: [Network; 2], steps: [Step; 100]) {
+  var state = State {}, model = Model { sheets: networks.map(network => Sheet(network)) }
+  for id in EventId.all { state.events.insert(id.name, model.sheets[Int(id)].event) }
   for step in steps {
     take_step(edit state, edit model, step)
-
-    event = stored(state)
-    arrivals = List.filled_by(8, at => model.arrival(at))
-    expect event.stations.map(station => station.reading()?.arrival) == arrivals
-    count = arrivals.count(arrival => arrival is not none)
-    expect report.report_location(event)?.station_count == if count >= 4 { count } else { none }
-    for analyst in Analyst.all {
-      expect state.claims.get(analyst.name)?.station
-        == model.holds
-          .first_where(it => it.analyst == analyst)
-          .map(it => samples.stations[it.at].code)
-    }
+    expect_agreement(state, model)
   }
 }
