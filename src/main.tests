@@ -169,6 +169,22 @@ test "a claim outlasts a crash, and can be taken over after 30 minutes" with sce
   })
 }
 
+test "a claim's reply says when it expires, and claiming again doesn't extend it" with scenarios {
+  with_server(() => {
+    (ann, event) = (hire("ann"), enter_event())
+    offer = ann.post("{event}/claim", "")
+    expect offer.is_time_near("expires_at", 30m) and offer.json_at("is_second_look") == "false"
+    expect "/events/" + offer.text_at("event_id") == event
+
+    move_clock(29m)
+    expect ann.post("{event}/claim", "").body == offer.body and ann.get("/claim").body == offer.body
+
+    move_clock(1m)
+    expect ann.get(event).text_at("stations.3.status") == "unread"
+    expect ann.post("{event}/claim", "").is_time_near("expires_at", 30m)
+  })
+}
+
 test "analysts who claim at the same time get different stations, while they last" with scenarios {
   with_server(() => {
     (analysts, event) = (["ann", "bo", "cy", "di", "ed"].map(name => hire(name)), enter_event(4))
@@ -290,6 +306,53 @@ test "an event's report follows a station through both of its looks" with scenar
     expect shown.text_at("stations.3.looks.1.analyst") == "bo"
     expect shown.text_at("stations.3.arrival") == shown.text_at("stations.3.looks.1.arrival")
     expect shown.int_at("location.station_count") == 8
+  })
+}
+
+// A station's direction, distance and residual, as they're written in a report.
+fn figures(shown: Reply, at: Int) -> List<Text> {
+  ["azimuth_deg", "distance_km", "residual_s"][..].map(
+    name => shown.json_at("stations.{at}.{name}")
+  )
+}
+
+// The numbers were worked out apart from this program, by spherical trigonometry.
+test "a report gives each station's direction, distance and residual" with scenarios {
+  with_server(() => {
+    (ann, bo, event) = (hire("ann"), hire("bo"), enter_event())
+    (north_east, north, west) = (0, 3, 4)
+    unlocated = ann.get(event)
+    expect figures(unlocated, north_east) == ["43.8", "77.383", "null"]
+    expect figures(unlocated, north) == ["0.0", "44.478", "null"]
+
+    // The location is 7 km east and 4 km south of the rough position. A late reading is positive.
+    misread_north(ann, event)
+    located = ann.get(event)
+    expect figures(located, north_east) == ["38.0", "75.827", "-0.005"]
+    expect figures(located, north) == ["351.8", "48.981", "2.998"]
+    expect figures(located, west) == ["273.7", "68.928", "0.004"]
+
+    expect claim_next(bo, event) == "N" and pick(bo, event, "N", -3s).status() == 200
+    expect figures(ann.get(event), north) == ["351.8", "48.981", "-2.999"]
+  })
+}
+
+test "a report gives each look as it was sent, and no residual without a reading" with scenarios {
+  with_server(() => {
+    (ann, bo, event) = (hire("ann"), hire("bo"), enter_event())
+    misread_north(ann, event)
+    move_clock(1h)
+    expect claim_next(bo, event) == "N"
+    expect bo.post("{event}/stations/N/unreadable", "").int_at("location.station_count") == 7
+
+    shown = ann.get(event)
+    fields = ["code", "latitude", "longitude", "arrival", "residual_s", "looks.1.arrival"]
+    expect fields.map(name => shown.json_at("stations.3.{name}"))
+      == [`"N"`, "46.4", "-75", "null", "null", "null"]
+    expect shown.text_at("stations.3.looks.0.arrival")
+      == "{samples.arrival_at(samples.stations[3].position) + 3s}"
+    expect shown.is_time_near("stations.3.looks.0.answered_at", -1h)
+    expect shown.is_time_near("stations.3.looks.1.answered_at", 0s)
   })
 }
 
