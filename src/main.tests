@@ -7,6 +7,7 @@ import server/scenarios {
   Reply, TestClient, anonymous, as_user, kill, move_clock, power_loss, start,
 }
 import ./samples
+import ./station { Station }
 
 fn with_server(scene: fn()) {
   scenarios.run(main, settings: ["ADMIN_NAME=chief", "ADMIN_PASSWORD=chief password"], scene)
@@ -26,9 +27,8 @@ fn hire(name: Str, role: Role = :analyst) -> TestClient {
   log_in(name)
 }
 
-// The sample event, with its first `station_count` stations.
-fn event_json(station_count: Size = samples.stations.size) -> Text {
-  stations = samples.stations.first_items(station_count).map(station => {
+fn stations_json(stations: [Station]) -> Text {
+  objects = stations.map(station => {
     json.object()
       .put("code", station.code)
       .put("latitude", station.position.latitude)
@@ -36,8 +36,13 @@ fn event_json(station_count: Size = samples.stations.size) -> Text {
       .finish()
   })
 
+  objects.join(",")
+}
+
+// The sample event, with its first `station_count` stations.
+fn event_json(station_count: Size = samples.stations.size) -> Text {
   `{"rough_latitude":46,"rough_longitude":-75,"wave_speed_km_s":6,"grid_steps":20,"stations":[`
-    + stations.join(",")
+    + stations_json(samples.stations.first_items(station_count))
     + "]}"
 }
 
@@ -353,6 +358,107 @@ test "a report gives each look as it was sent, and no residual without a reading
       == "{samples.arrival_at(samples.stations[3].position) + 3s}"
     expect shown.is_time_near("stations.3.looks.0.answered_at", -1h)
     expect shown.is_time_near("stations.3.looks.1.answered_at", 0s)
+  })
+}
+
+// The sample event's stations, with the least that has to be sent, and then these fields.
+fn event_json_with(fields: [(Str, Str)]) -> Text {
+  var values =
+    Map.of_pairs([("rough_latitude", "46"), ("rough_longitude", "-75"), ("wave_speed_km_s", "6")])
+  for (name, value) in fields { values[name] = value }
+  members = values.map((name, value) => "\"{name}\":{value},").join("")
+  "\{{members}\"stations\":[{stations_json(samples.stations)}]}"
+}
+
+test "an event gets the settings that were sent, or else the defaults in README.md" with scenarios {
+  with_server(() => {
+    chief = log_in("chief")
+    defaults = [
+      ("name", `""`),
+      ("depth_km", "10"),
+      ("grid_spacing_km", "1"),
+      ("grid_steps", "100"),
+      ("tolerance_s", "1.000"),
+    ]
+
+    plain = chief.post("/events", event_json_with([]))
+    for (name, value) in defaults { expect plain.json_at(name) == value }
+
+    sent = [
+      ("name", `"Ottawa"`),
+      ("rough_latitude", "45.5"),
+      ("rough_longitude", "-74.5"),
+      ("wave_speed_km_s", "3.5"),
+      ("depth_km", "18"),
+      ("grid_spacing_km", "0.25"),
+      ("grid_steps", "7"),
+      ("tolerance_s", "0.125"),
+    ]
+
+    created = chief.post("/events", event_json_with(sent))
+    for (name, value) in sent { expect created.json_at(name) == value }
+    expect chief.get("/events/" + created.text_at("id")).body == created.body
+  })
+}
+
+test "each setting is accepted up to the limits in README.md, and no further" with scenarios {
+  with_server(() => {
+    chief = log_in("chief")
+    for (name, allowed, refused) in [
+      ("rough_latitude", ["-90", "90"], ["-90.01", "90.01"]),
+      ("rough_longitude", ["-180", "180"], ["-180.01", "180.01"]),
+      ("wave_speed_km_s", ["0.1", "20"], ["0.099", "20.01"]),
+      ("depth_km", ["0", "800"], ["-0.01", "800.01"]),
+      ("grid_spacing_km", ["0.01", "10"], ["0.009", "10.01"]),
+      ("grid_steps", ["1", "100"], ["0", "101"]),
+      ("tolerance_s", ["0.001", "3600"], ["0", "3600.001"]),
+    ] {
+      for value in allowed {
+        expect chief.post("/events", event_json_with([(name, value)])).status() == 201
+      }
+
+      for value in refused {
+        reply = chief.post("/events", event_json_with([(name, value)]))
+        expect reply.status() == 400 and reply.text_at("field") == name
+      }
+    }
+  })
+}
+
+test "the tolerance that was sent decides whether a reading gets a second look" with scenarios {
+  with_server(() => {
+    (ann, bo) = (hire("ann"), hire("bo"))
+    (tolerance, is_doubted) = each(("2.997", true), ("2.998", false))
+    entered = event_json_with([("grid_steps", "20"), ("tolerance_s", tolerance)])
+    event = "/events/" + log_in("chief").post("/events", entered).text_at("id")
+    misread_north(ann, event)
+    expect ann.get(event).json_at("stations.3.residual_s") == "2.998"
+    expect bo.post("{event}/claim", "").status() == if is_doubted { 200 } else { 204 }
+  })
+}
+
+// The places were found apart from this program. The quake is 7 km east and 4 km south.
+test "the grid, the depth and the speed that were sent decide the location" with scenarios {
+  with_server(() => {
+    (name, value, latitude, longitude) = each(
+      ("grid_spacing_km", "1", "45.96399", "-74.90944"),
+      ("grid_spacing_km", "5", "45.95502", "-74.93532"),  // 5 km east and 5 km south
+      ("grid_steps", "3", "45.97301", "-74.96118"),       // 3 km east and 3 km south
+      ("depth_km", "40", "45.95500", "-74.90945"),
+      ("wave_speed_km_s", "5", "45.97298", "-74.90942"),
+    )
+
+    entered = event_json_with([("grid_steps", "20"), (name, value)])
+    (ann, event) =
+      (hire("ann"), "/events/" + log_in("chief").post("/events", entered).text_at("id"))
+    for _ in samples.stations {
+      expect pick(ann, event, claim_next(ann, event)).status() == 200
+    }
+
+    shown = ann.get(event)
+    expect shown.json_at("location.latitude") == latitude
+    expect shown.json_at("location.longitude") == longitude
+    expect shown.json_at("location.depth_km") == shown.json_at("depth_km")
   })
 }
 
