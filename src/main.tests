@@ -98,6 +98,15 @@ test "an event that makes no sense is refused, and the reply names the field" wi
   })
 }
 
+test "an event may have 200 stations, and no more" with scenarios {
+  with_server(() => {
+    (count, status) = each((200, 201), (201, 400))
+    stations = List.filled_by(count, at => Station("S{at}", samples.quake))
+    body = event_json(0).replace("[]", "[{stations_json(stations)}]")
+    expect log_in("chief").post("/events", body).status() == status
+  })
+}
+
 test "only a seismologist enters events and adds accounts, and none above their own role"
     with scenarios {
   with_server(() => {
@@ -231,6 +240,28 @@ test "an impossible arrival is refused, and the claim is kept" with scenarios {
   })
 }
 
+test "an arrival may be as early as 1900, however badly it fits" with scenarios {
+  with_server(() => {
+    (ann, event) = (hire("ann"), enter_event())
+    for _ in 0..3 { _ = pick(ann, event, claim_next(ann, event)) }
+    path = "{event}/stations/{claim_next(ann, event)}/arrival"
+    expect ann.post(path, `{"arrival":"1899-12-31T23:59:59.999Z"}`).status() == 400
+    expect ann.post(path, `{"arrival":"1899-12-31T19:00:00-05:00"}`).status() == 200
+    expect ann.get(event).text_at("stations.1.status") == "needs_second_look"
+  })
+}
+
+test "disabling an account doesn't free its claim, which expires as usual" with scenarios {
+  with_server(() => {
+    (ann, bo, event) = (hire("ann"), hire("bo"), enter_event())
+    expect claim_next(ann, event) == "N"
+    expect log_in("chief").put("/members/ann/access", `{"enabled":false}`).status() == 204
+    expect pick(ann, event, "N").status() == 401 and claim_next(bo, event) == "S"
+    move_clock(30m)
+    expect claim_next(bo, event) == "N"
+  })
+}
+
 test "a late answer counts, unless the station has been taken over" with scenarios {
   with_server(() => {
     (ann, bo, cy, event) = (hire("ann"), hire("bo"), hire("cy"), enter_event())
@@ -273,6 +304,34 @@ test "a second look goes to a different analyst" with scenarios {
     expect offer.text_at("station") == "N" and offer.json_at("is_second_look") == "true"
     expect pick(ann, event, "N").status() == 409 and pick(bo, event, "N").status() == 200
     expect hire("cy").post("{event}/claim", "").status() == 204
+  })
+}
+
+test "of those who race for a second look, one gets it, and not its first reader" with scenarios {
+  with_server(() => {
+    (analysts, event) = (["ann", "bo", "cy"].map(name => hire(name)), enter_event())
+    misread_north(analysts[0], event)
+    statuses = simulate(only: [], () => {
+      tasks.map_index(3, i => analysts[i].post("{event}/claim", "").status())
+    })
+
+    expect statuses == [204, 200, 204] or statuses == [204, 204, 200]
+  })
+}
+
+test "a second look that's under way is accepted, even if the reading has come to fit"
+    with scenarios {
+  with_server(() => {
+    (ann, bo, event) = (hire("ann"), hire("bo"), enter_event())
+    for error in [5s, 0s, 0s, 0s] { _ = pick(ann, event, claim_next(ann, event), error) }
+
+    // Her bad reading of N has got W blamed, until she reads the rest.
+    expect ann.get(event).text_at("stations.4.status") == "needs_second_look"
+    expect claim_next(bo, event) == "W"
+    for _ in 0..4 { _ = pick(ann, event, claim_next(ann, event)) }
+    expect ann.get(event).int_at("looks_wanted") == 1
+    expect pick(bo, event, "W").status() == 200
+    expect ann.get(event).int_at("stations.4.looks.size") == 2
   })
 }
 
