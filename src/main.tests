@@ -481,6 +481,11 @@ test "each setting is accepted up to the limits in README.md, and no further" wi
         expect reply.status() == 400 and reply.text_at("field") == name
       }
     }
+
+    for (size, status) in [(200, 201), (201, 400)] {
+      named = event_json_with([("name", json.quote("n".repeat(size)))])
+      expect chief.post("/events", named).status() == status
+    }
   })
 }
 

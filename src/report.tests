@@ -29,7 +29,9 @@ test "the misfit is the mean absolute residual, and the RMS is given beside it" 
 }
 
 test "a location on the grid's edge says so" {
-  expect report_location(event_at(GridPoint { east: -20, north: 3 }, 0s))?.is_on_grid_edge == true
+  (east, north) = each((-20, 3), (20, 3), (3, -20), (3, 20))
+  expect report_location(event_at(GridPoint { east, north }, 0s))?.is_on_grid_edge == true
+  expect report_location(event_at(GridPoint { east: 19, north: -19 }, 0s))?.is_on_grid_edge == false
 }
 
 test "an unreadable station is shown as one" {
