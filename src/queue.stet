@@ -25,10 +25,6 @@ pub fn claimed_stations(state: State, event_id: Str, now: Moment) -> List<Code> 
     any _, row in state.claims.contents() { identical(row, held) }
   }
 
-  prove every held in on_event {
-    any (_, row) in state.claims.entries() { identical(row, held) }
-  }
-
   on_event.filter(held => held.is_live(now)).map(held => held.station)
 }
 
