@@ -71,24 +71,44 @@ angle without a reading. If `is_on_grid_edge` is true, a better fit may lie outs
 
 ## What's proved, and what isn't
 
-Proved:
-- An event has a location, and its report shows one, exactly when four or more stations contribute a reading.
-- No code is listed twice in an event, and a station contributes at most one reading, from its latest look.
+Proved of the stored data, whichever route changes it:
+- An event has a location exactly when four or more stations contribute a reading, and so does its report.
+- No code is listed twice in an event. The readings have each station's latest look once, if that gave an
+  arrival, and nothing else.
+- The location is the best grid point for the readings as they stand. No point has a lower misfit, and none
+  with the same misfit is nearer the rough position. The location's misfit is made of its readings' residuals.
 - A station has at most two looks, by different accounts. Nobody can claim a station that they've read.
-- The station that's chosen for an analyst is available to them, no available one is in a wider uncovered arc,
-  and one is chosen whenever any is available.
-- After each answer, no grid point has a lower misfit than the location's.
-- No route removes an event, or removes or rewrites an answer. Only a station's holder answers for it, and only
-  a seismologist or an admin enters an event.
+- A station is available to an analyst exactly when nobody has an unexpired claim on it for that event, and it's
+  unread, or its only look is someone else's and misses by more than the tolerance.
+- A station covers its direction exactly when it has such a claim, or a reading that isn't waiting for a second look.
+- Whoever comes to hold a station gets an available one, and no available one is in a wider uncovered arc.
+  A station in a covered direction counts as being in no arc.
+- A station has one holder, and only they answer for it. Nobody else can end a claim before it expires.
+  Claims are stored by analyst, so nobody can have two.
+- An event is never removed or edited, and an answer is never removed or rewritten. Only a seismologist or an
+  admin enters an event.
 
-Checked on every write: a station has one holder, and nobody else can end a claim before it expires.
-Claims are stored by analyst, so nobody can have two.
+Proved of the queue's functions, which today's routes call:
+- An analyst who holds nothing is given a station whenever one is available to them.
+- A holder's answer is accepted unless it's in the future, and is stored as it was given, at that station alone.
+
+Where the proofs stop:
+- They take the geometry as given: azimuths, distances, travel times and where a grid point is.
+- A point's misfit is measured from the median origin time. That no other time fits better is only tested.
+- They begin after a request is read and its sender is known, and end before the reply is written.
+- They cover calls that return. A panic, or running out of time or memory, fails the request.
+- They trust the store's library, and start from an empty store. That the location is the best, and that a new
+  claim is in the widest arc, isn't checked again as the server runs. So if a later version locates events
+  differently, it has to relocate the stored ones.
+
+Checked on every write as well: the five named rules in src/state.stet, and that a station has one holder.
 
 Only tested:
-- The arithmetic that those proofs take as given: azimuths, travel times, the origin time and a point's misfit.
-- Which stations count as claimed, covering or ill-fitting, and that the analyst is handed the chosen one.
-  A plain model of the queue checks these.
-- The other numbers in a report, the JSON, and the accounts.
+- The geometry and the median, against textbook formulas.
+- The order of stations within the widest arc, and the 30 minutes that a claim lasts. A plain model of the queue
+  predicts every offer, on two events at once, with networks that are rings, one-sided or in lines.
+- That the routes pass on what was sent: an event's settings, with their defaults and limits, and an arrival.
+- The numbers and statuses in a report, the JSON, and the accounts.
 - That acknowledged answers survive crashes, power cuts and full disks, and that simultaneous analysts don't collide.
 - The largest event, 200 stations on 201 by 201 points. An answer to it takes about 50 ms.
 
