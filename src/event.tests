@@ -47,6 +47,15 @@ test "the nearest station comes first, and then the gaps are filled, widest firs
   expect order.sorted() == samples.stations.map(station => Text(station.code)).sorted()
 }
 
+// The rough position is often just that of the station that the wave reached first.
+test "a station at the rough position doesn't keep analysts from an uncovered direction" {
+  others = samples.stations.filter(station => station.code is not ("SE" | "SW"))
+  event = Event("", samples.setup, 1, others + [Station("HERE", samples.setup.rough_position)])
+
+  // S is alone in the uncovered southern half. NE and NW are in gaps of half that width.
+  expect event.next_code(["HERE", "N", "W", "E"]) == "S"
+}
+
 test "a claimed station isn't offered, and covers its direction" {
   expect new_event().next_code(["N"]) == "S"
   expect new_event().next_code(["N", "S", "W"]) == "E"

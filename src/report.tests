@@ -28,6 +28,21 @@ test "the misfit is the mean absolute residual, and the RMS is given beside it" 
   }
 }
 
+test "a station at the location doesn't narrow the gap" {
+  here = samples.setup.rough_position
+  northern = samples.stations.filter(station => station.position.latitude > here.latitude)
+  stations = northern + [Station("HERE", here)]
+  var event = Event("", samples.setup, 1, stations)
+  for at, station in stations {
+    arrival = arrival_at(station.position, here)
+    event.record(at, Look { analyst: "ann", answer: :arrival(arrival), answered_at: arrival })
+  }
+
+  // There's no reading from NE, at 43.8 degrees, round by the south to NW, at 321.4.
+  expect event.location?.point == GridPoint { east: 0, north: 0 }
+  expect report_location(event)?.gap_deg == 277.6
+}
+
 test "a location on the grid's edge says so" {
   (east, north) = each((-20, 3), (20, 3), (3, -20), (3, 20))
   expect report_location(event_at(GridPoint { east, north }, 0s))?.is_on_grid_edge == true
