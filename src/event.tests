@@ -1,3 +1,4 @@
+import ./report
 import ./samples { arrival_at, new_event, origin_time }
 import ./station { Answer }
 
@@ -75,6 +76,60 @@ test "directions are measured from the location once there is one" {
 
   for code in ["N", "S", "W", "E"] { event.pick(code) }
   expect 3500 < event.bearing(north).azimuth < 3540
+}
+
+table Reach | km: F64 {
+  nowhere   | 0.0
+  next_door | 0.002
+  near      | 30.0
+  far       | 150.0
+}
+
+// Where a station is put, as seen from the quake. So its direction is known without `azimuth_to`.
+data Site { heading: Azimuth, reach: Reach }
+
+fn Site.direction(self) -> Azimuth? {
+  if @reach is :nowhere { none } else { @heading }
+}
+
+fn Site.position(self, quake: Position) -> Position {
+  angle = (F64(@heading) / 10.0).to_radians()
+  quake.compass().point(@reach.km * angle.sin(), @reach.km * angle.cos(), 0.0).position()
+}
+
+// The width of the gap that a site is in, between the sites that have been read.
+fn Site.gap_among(self, done: [Site]) -> Int {
+  direction = @direction() else return 0
+  coverage.gap_around(done.filter_map(site => site.direction()), direction).width()
+}
+
+// The quake is at the rough position and is read exactly, so the centre never moves.
+test "anywhere on Earth, offers and the reported gap follow where the stations really are" (
+  quake: Position,
+  sites: [Site; 7],
+) {
+  setup = Setup { ..samples.setup, rough_position: quake, grid_steps: 1 }
+  truth = Location { point: locator.GridPoint { east: 0, north: 0 }, origin_time }
+  stations = List.filled_by(sites.size, at => Station("S{at}", sites[at].position(quake)))
+  var event = Event("", setup, 1, stations), done = List<Site>()
+  for _ in sites {
+    at = event.position_of(event.next_code())
+    for other, station in event.stations {
+      if station.looks.is_empty() {
+        expect sites[other].gap_among(done) <= sites[at].gap_among(done)
+      }
+    }
+
+    too_early = Reading { position: stations[at].position, arrival: origin_time }
+    arrival = origin_time - Duration.from_ms(setup.residual_ms(truth, too_early))
+    event.answer(stations[at].code, :arrival(arrival))
+    done.push(sites[at])
+    if report.report_location(event) is some(reported) {
+      expect event.location == truth
+      expect reported.gap_deg.units
+        == coverage.azimuthal_gap(done.filter_map(site => site.direction()))
+    }
+  }
 }
 
 fn Event.doubted(self) -> List<Text> {
