@@ -24,7 +24,8 @@
 - Claiming again gives the station that you hold, without extending your time. On another event, it gets 409 until your claim ends or expires.
 - Disabling an account doesn't free its claim, which expires as usual.
 - A station that's given back may be offered to the same analyst again.
-- Directions are measured from the location, or from the rough position while there's none, in tenths of a degree. A station exactly there gets an arbitrary one.
+- Directions are measured from the location, or from the rough position while there's none, in tenths of a degree.
+- A station within a metre of that point has no direction, and its `azimuth_deg` is null. It covers none, doesn't narrow `gap_deg`, and is offered after those in an uncovered arc. Its reading counts like any other.
 - Within the widest gap, the station farthest from a covered direction comes first, then the nearest, then the first entered.
 - A first look that says "unreadable" is final, and leaves that direction uncovered.
 - A reading that waits for a second look still counts toward the location. It stops waiting if later readings make it fit, but a second look that's already claimed is accepted.

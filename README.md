@@ -82,7 +82,7 @@ Proved of the stored data, whichever route changes it:
   unread, or its only look is someone else's and misses by more than the tolerance.
 - A station covers its direction exactly when it has such a claim, or a reading that isn't waiting for a second look.
 - Whoever comes to hold a station gets an available one, and no available one is in a wider uncovered arc.
-  A station in a covered direction counts as being in no arc.
+  A station in a covered direction, or in none, counts as being in no arc.
 - A station has one holder, and only they answer for it. Nobody else can end a claim before it expires.
   Claims are stored by analyst, so nobody can have two.
 - An event is never removed or edited, and an answer is never removed or rewritten. Only a seismologist or an
@@ -104,7 +104,8 @@ Where the proofs stop:
 Checked on every write as well: the five named rules in src/state.stet, and that a station has one holder.
 
 Only tested:
-- The geometry and the median, against textbook formulas.
+- The geometry and the median, against textbook formulas. Offers and `gap_deg` are also checked against
+  stations that are put in known directions, or right above the quake, anywhere on Earth.
 - The order of stations within the widest arc, and the 30 minutes that a claim lasts. A plain model of the queue
   predicts every offer, on two events at once, with networks that are rings, one-sided or in lines.
 - That the routes pass on what was sent: an event's settings, with their defaults and limits, and an arrival.

@@ -61,8 +61,17 @@ pub fn azimuthal_gap(covered: [Azimuth]) -> Int {
   widest
 }
 
-// A station as it's seen from the event.
-pub data Bearing { azimuth: Azimuth, distance_m: Int }
+// A station as it's seen from the event. One that's right above it has no azimuth.
+pub data Bearing { azimuth: Azimuth?, distance_m: Int }
+
+// The uncovered arc that the station is in. Without a direction, it's in none.
+pub fn Bearing.gap(self, covered: [Azimuth]) -> Gap {
+  if @azimuth is some(direction) {
+    gap_around(covered, direction)
+  } else {
+    Gap { left: 0, right: 0 }
+  }
+}
 
 // Returns the position of the candidate that's in the widest gap. Of several, it's the one farthest
 // from a covered direction, then the nearest, and then the first.
@@ -70,13 +79,12 @@ pub fn choose(covered: [Azimuth], candidates: [Bearing]) -> Int? {
   claim (result is none) == candidates.is_empty()
   claim if result is some(chosen) {
     0 <= chosen < candidates.size and every other in candidates {
-      gap_around(covered, other.azimuth).width()
-        <= gap_around(covered, candidates[chosen].azimuth).width()
+      other.gap(covered).width() <= candidates[chosen].gap(covered).width()
     }
   }
 
   candidates.find_min_by(candidate => {
-    gap = gap_around(covered, candidate.azimuth)
+    gap = candidate.gap(covered)
     (-gap.width(), -min(gap.left, gap.right), candidate.distance_m)
   })
 }

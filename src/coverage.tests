@@ -1,4 +1,4 @@
-fn toward(azimuth: Azimuth, distance_m: Int = 1000) -> Bearing { Bearing { azimuth, distance_m } }
+fn toward(azimuth: Azimuth?, distance_m: Int = 1000) -> Bearing { Bearing { azimuth, distance_m } }
 
 test "with nothing covered, the nearest station is chosen" {
   expect choose([], [toward(0, 30), toward(900, 10), toward(1800, 20)]) == 1
@@ -25,6 +25,11 @@ test "a gap may span north, and the directions may come in any order" {
 test "a station in a covered direction comes last, but is still offered" {
   expect choose([0, 10], [toward(0), toward(5)]) == 1
   expect choose([0, 10], [toward(0)]) == 0
+}
+
+test "a station in no direction comes after those in a gap, but is still offered" {
+  expect choose([], [toward(none, 0), toward(900)]) == 1
+  expect choose([900], [toward(900), toward(none, 0)]) == 1
 }
 
 test "within a gap, the direction counts first, then the distance, then the order of entry" {

@@ -64,11 +64,16 @@ pub fn Position.km_to(self, other: Position) -> F64 {
   radius_km * sideways.atan2(there.dot(here.up))
 }
 
-// The direction in which the shortest way to `other` sets out. From a place to itself, it's
-// arbitrary but always the same.
-pub fn Position.azimuth_to(self, other: Position) -> Azimuth {
+// Places that are nearer than this are the same place. A location is reported to about a metre.
+const same_place_km = 0.001
+
+// The direction in which the shortest way to `other` sets out. There's none from a place to itself
+// or to its antipode, where the angle would be made of rounding errors.
+pub fn Position.azimuth_to(self, other: Position) -> Azimuth? {
   (here, there) = (@compass(), other.vector())
-  degrees = there.dot(here.east).atan2(there.dot(here.north)).to_degrees()
+  (east_km, north_km) = (there.dot(here.east), there.dot(here.north))
+  if east_km.hypot(north_km) < same_place_km { return none }
+  degrees = east_km.atan2(north_km).to_degrees()
   tenths = (degrees * 10.0).round().to_int() else panic("an angle is finite")
   tenths.floor_mod(full_turn)
 }

@@ -20,6 +20,19 @@ test "the shortest way may cross the date line or the pole" {
   expect (at(89.0, -62.0).km_to(at(89.0, 118.0)) - 222.39).abs() < 0.01
 }
 
+test "there's no direction from a place to itself, or to its antipode" (place: Position) {
+  opposite =
+    at(-place.latitude, place.longitude + if place.longitude > 0.0 { -180.0 } else { 180.0 })
+  expect place.azimuth_to(place) is none and place.azimuth_to(opposite) is none
+}
+
+test "places that are less than a metre apart are the same, however they're written" {
+  expect at(90.0, -62.0).azimuth_to(at(90.0, 10.0)) is none
+  expect at(52.0, 180.0).azimuth_to(at(52.0, -180.0)) is none
+  expect at(46.0, -75.0).azimuth_to(at(46.000008, -75.0)) is none  // 0.9 m
+  expect at(46.0, -75.0).azimuth_to(at(46.00001, -75.0)) == 0      // 1.1 m
+}
+
 test "a point on the map is that far east, north and down" {
   alert = at(82.5, -62.3)
   place = alert.compass().point(30.0, 40.0, 18.0).position()

@@ -155,11 +155,13 @@ fn Event.covers(self, station: Station, claimed: [Code]) -> Bool {
 fn Event.covered(self, claimed: [Code]) -> List<Azimuth> {
   claim every azimuth: Azimuth {
     result.has(azimuth) == @stations.any(
-      station => @covers(station, claimed) and @bearing(station).azimuth == azimuth
+      station => @covers(station, claimed) and @bearing(station).azimuth == some(azimuth)
     )
   }
 
-  @stations.filter(station => @covers(station, claimed)).map(station => @bearing(station).azimuth)
+  @stations
+    .filter(station => @covers(station, claimed))
+    .filter_map(station => @bearing(station).azimuth)
 }
 
 pub fn Event.wants_look(self, station: Station) -> Bool {
@@ -209,7 +211,8 @@ pub fn Event.next_station(self, analyst: Str, claimed: [Code]) -> Station? {
   available[chosen]
 }
 
-// The width of the uncovered arc that a station is in.
+// The width of the uncovered arc that a station is in. One that has no direction is in none.
 spec fn Event.gap_at(self, station: Station, claimed: [Code]) -> Int {
-  coverage.gap_around(@covered(claimed), @bearing(station).azimuth).width()
+  direction = @bearing(station).azimuth else return 0
+  coverage.gap_around(@covered(claimed), direction).width()
 }

@@ -75,7 +75,7 @@ test "directions are measured from the location once there is one" {
   expect event.bearing(north).azimuth == 0
 
   for code in ["N", "S", "W", "E"] { event.pick(code) }
-  expect 3500 < event.bearing(north).azimuth < 3540
+  expect event.bearing(north).azimuth is some(azimuth) and 3500 < azimuth < 3540
 }
 
 table Reach | km: F64 {

@@ -401,6 +401,22 @@ test "a report gives each station's direction, distance and residual" with scena
   })
 }
 
+test "a station at the rough position has no direction until the location moves off it"
+    with scenarios {
+  with_server(() => {
+    entered = event_json_with([("rough_latitude", "46.4"), ("grid_steps", "60")])  // at N
+    (ann, event) =
+      (hire("ann"), "/events/" + log_in("chief").post("/events", entered).text_at("id"))
+    expect figures(ann.get(event), 3) == ["null", "0.000", "null"]
+
+    for _ in samples.stations {
+      expect pick(ann, event, claim_next(ann, event)).status() == 200
+    }
+
+    expect ann.get(event).json_at("stations.3.azimuth_deg") == "351.8"
+  })
+}
+
 test "a report gives each look as it was sent, and no residual without a reading" with scenarios {
   with_server(() => {
     (ann, bo, event) = (hire("ann"), hire("bo"), enter_event())

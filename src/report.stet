@@ -31,7 +31,7 @@ pub fn report_location(event: Event) -> LocationReport? {
   (readings, centre) = (event.readings(), event.centre())
   residuals = readings.map(reading => event.setup.residual_ms(location, reading))
   mean_square = residuals.sum(ms => (F64(ms) / 1000.0).powi(2)) / F64(readings.size)
-  azimuths = readings.map(reading => centre.azimuth_to(reading.position))
+  azimuths = readings.filter_map(reading => centre.azimuth_to(reading.position))
   LocationReport {
     latitude: rounded<Degrees>(centre.latitude),
     longitude: rounded<Degrees>(centre.longitude),
@@ -74,7 +74,7 @@ pub data StationReport {
   code: Text,
   latitude: F64,
   longitude: F64,
-  azimuth_deg: Tenths,
+  azimuth_deg: Tenths?,
   distance_km: Kilometres,
   status: StationStatus,
   arrival: Moment?,
@@ -93,7 +93,7 @@ fn report_station(
     code: station.code,
     latitude: station.position.latitude,
     longitude: station.position.longitude,
-    azimuth_deg: Tenths.units(bearing.azimuth),
+    azimuth_deg: bearing.azimuth.map(tenths => Tenths.units(tenths)),
     distance_km: Kilometres.units(bearing.distance_m),
     status: status_of(event, station, claimed),
     arrival: station.reading()?.arrival,
