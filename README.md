@@ -52,7 +52,8 @@ The first three replies have `"location":null`, and the last has:
 | `POST /login`, `/logout`, `/password` | | Log in with `name` and `password`. Change it with `old_password` and `password` |
 | `GET /healthz` | anyone | Says whether the server is up |
 
-A write that repeats an `Idempotency-Key` header gets its first reply. Errors are JSON, with `error` and `message`.
+A write that repeats an `Idempotency-Key` header within a day gets its first reply, unless it has a password
+in it. Errors are JSON, with `error` and `message`.
 
 | An event's field | Allowed | Default |
 |-|-|-|
@@ -90,10 +91,14 @@ Proved of the stored data, whichever route changes it:
 
 Proved of the queue's functions, which today's routes call:
 - An analyst who holds nothing is given a station whenever one is available to them.
+- Claiming again doesn't extend a claim. An analyst whose claim has expired is offered a station afresh.
 - A holder's answer is accepted unless it's in the future, and is stored as it was given, at that station alone.
 
 Where the proofs stop:
-- They take the geometry as given: azimuths, distances, travel times and where a grid point is.
+- A station is a code, and an analyst is an account. Two codes at one site count as two stations, and a person
+  with two accounts as two analysts.
+- They take the geometry as given: directions and whether a station has one, distances, travel times and where
+  a grid point is.
 - A point's misfit is measured from the median origin time. That no other time fits better is only tested.
 - They begin after a request is read and its sender is known, and end before the reply is written.
 - They cover calls that return. A panic, or running out of time or memory, fails the request.
