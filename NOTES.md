@@ -26,7 +26,7 @@
 
 ## Other rules
 
-- A claim lasts 30 minutes, and another analyst may then take the station over. A late answer counts, unless someone has or its holder has claimed another station.
+- A claim lasts 30 minutes, and another analyst may then take the station over. A late answer still counts, until the station is taken over or its holder claims another one.
 - While your claim lasts, claiming again gives the same station without extending your time, and on another event it gets 409. Once it has expired, you're offered a station afresh.
 - Disabling an account doesn't free its claim, which expires as usual.
 - Directions are measured from the location, or from the rough position while there's none, in tenths of a degree.
