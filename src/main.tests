@@ -6,8 +6,9 @@ import server/request_search
 import server/scenarios {
   Reply, TestClient, anonymous, as_user, kill, move_clock, power_loss, start,
 }
+import ./earth { Latitude, Longitude, Position }
 import ./samples
-import ./station { Station }
+import ./station { Code, Station }
 
 fn with_server(scene: fn()) {
   scenarios.run(main, settings: ["ADMIN_NAME=chief", "ADMIN_PASSWORD=chief password"], scene)
@@ -104,6 +105,39 @@ test "an event may have 200 stations, and no more" with scenarios {
     stations = List.filled_by(count, at => Station("S{at}", samples.quake))
     body = event_json(0).replace("[]", "[{stations_json(stations)}]")
     expect log_in("chief").post("/events", body).status() == status
+  })
+}
+
+fn station_at(code: Code, latitude: Latitude, longitude: Longitude) -> Station {
+  Station(code, Position { latitude, longitude })
+}
+
+// The stations of the example in README.md: E, S, N and W.
+fn the_four() -> List<Station> { samples.stations[1..5] }
+
+// Sends an event that has these stations, and the example's rough position and speed.
+fn post_stations(stations: [Station]) -> Reply {
+  settings = `{"rough_latitude":46,"rough_longitude":-75,"wave_speed_km_s":6,`
+  log_in("chief").post("/events", settings + `"stations":[` + stations_json(stations) + "]}")
+}
+
+test "an event with two stations at one site is refused, and the reply names both" with scenarios {
+  with_server(() => {
+    channels =
+      ["HHZ", "HHN", "HHE", "HH1"][..].map(it => station_at("CN.OTT..{it}", 45.3942, -75.7167))
+    for (stations, named) in [
+      (channels, "CN.OTT..HHZ and CN.OTT..HHN"),
+      (the_four() + [station_at("N2", 46.40008, -75.0)], "N and N2"),  // 8.9 m apart
+      (the_four() + [station_at("A", 52.0, 180.0), station_at("B", 52.0, -180.0)], "A and B"),
+      ([station_at("A", 90.0, 10.0)] + the_four() + [station_at("B", 90.0, -62.0)], "A and B"),
+    ] {
+      reply = post_stations(stations)
+      expect reply.status() == 400 and reply.text_at("field") == "stations"
+      expect reply.text_at("message") == "stations: {named} are less than 10 metres apart"
+    }
+
+    expect log_in("chief").get("/events").int_at("events.size") == 0
+    expect post_stations(the_four() + [station_at("N2", 46.4001, -75.0)]).status() == 201  // 11.1 m
   })
 }
 
