@@ -49,6 +49,20 @@ fn has_distinct_codes(stations: [Station]) -> Bool {
   }
 }
 
+// Stations that are nearer than this on the ground are at one site, as a seismometer's channels
+// are.
+pub const site_metres = 10
+
+fn share_site(a: Position, b: Position) -> Bool { a.km_to(b) * 1000.0 < F64(site_metres) }
+
+// `State.rules` asks this of each new event. It can't be a claim on the type, since events that
+// were stored before that rule may break it, and they still have to open.
+pub fn Event.has_separate_sites(self) -> Bool {
+  every i in 0..@stations.size {
+    every j in 0..i { not share_site(@stations[j].position, @stations[i].position) }
+  }
+}
+
 pub type BadStations = too_few | too_many | listed_twice
 
 pub fn Event.new(name: Name, setup: Setup, tolerance: Tolerance, stations: [Station]) -> Event {

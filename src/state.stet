@@ -48,6 +48,14 @@ pub State is saved_state.Stored {
       tx.keeps_rule("only a seismologist enters an event", entered_by_seismologist)
     proved require kept_entered_by_seismologist
 
+    sites_separate = events.all_changes(before.events, (_, was, now) => {
+      if was is none and now is some(entered) { entered.has_separate_sites() } else { true }
+    })
+
+    kept_sites_separate =
+      tx.keeps_rule("a new event's stations are at different sites", sites_separate)
+    proved require kept_sites_separate
+
     history_intact = events.all_changes(before.events, (_, was, now) => {
       earlier = was else return true
       now is some(later) and keeps_history(earlier, later)

@@ -17,6 +17,17 @@ test "only a seismologist enters an event" {
   expect allowed == (role != :analyst)
 }
 
+test "a new event's stations are at different sites, and an older event's needn't be" {
+  var twinned =
+    Event("", samples.setup, 1, samples.stations + [Station("N2", samples.stations[3].position)])
+  expect not is_allowed(State {}, "ann", :admin, state => state.events.put("e", twinned))
+
+  var before = ann_holding()
+  before.events.put("e", twinned)
+  twinned.record(3, Look { analyst: "ann", answer: :unreadable, answered_at: Moment.epoch() })
+  expect is_allowed(before, "ann", :analyst, state => state.events.put("e", twinned))
+}
+
 // The tests' clock stands at the epoch.
 fn claim_on(station: Code, time_left: Duration = 1m) -> Claim {
   Claim { event_id: "e", station, is_second_look: false, expires_at: Moment.epoch() + time_left }

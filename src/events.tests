@@ -1,0 +1,38 @@
+import ./earth { Azimuth }
+
+type Slot = Int where 0 <= it < 6
+type Centimetres = Int where 0 <= it < 2000
+
+fn Position.moved(self, heading: Azimuth, metres: F64) -> Position {
+  (angle, km) = ((F64(heading) / 10.0).to_radians(), metres / 1000.0)
+  @compass().point(km * angle.sin(), km * angle.cos(), 0.0).position()
+}
+
+// A and B are put a known distance apart, so it doesn't come from `km_to`. The others are far off.
+test "anywhere on Earth and in the list, two stations are refused just if they're within 10 metres" (
+  place: Position,
+  heading: Azimuth,
+  apart: Centimetres,
+  slots: (Slot, Slot),
+) {
+  metres = (F64(apart) + 0.5) / 100.0  // never exactly 10, where rounding would decide
+  var stations = List.filled_by(5, at => ("S{at}", place.moved(heading, 1000.0 * F64(at + 1))))
+  stations.insert(slots.0, ("A", place))
+  stations.insert(slots.1, ("B", place.moved(heading, metres)))
+  sent = NewEvent {
+    rough_latitude: 46.0,
+    rough_longitude: -75.0,
+    wave_speed_km_s: 6.0,
+    stations: stations.map(((code, Position { latitude, longitude })) => NewStation {
+      code,
+      latitude,
+      longitude,
+    }),
+  }
+
+  if metres < 10.0 {
+    expect sent.to_event() fails error.Error { status: 400, .. }
+  } else {
+    expect sent.to_event().has_separate_sites()
+  }
+}
