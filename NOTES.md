@@ -2,11 +2,11 @@
 
 ## Open questions about the spec
 
-- **Are two codes at one position two stations?** Here they are. So four channels of one site give a location, which is just the rough position, with a misfit of 0 and a `gap_deg` of 360. The alternative is to refuse such an event, or to count sites.
+None.
 
 ## Rules that must always hold
 
-1. No location is reported from fewer than four stations.
+1. No location is reported from fewer than four stations. An event is entered only if its stations are all 10 metres or more apart, so its location rests on at least four different sites. Events that were stored before that rule are exempt.
 2. Each station contributes at most one reading to an event.
 3. A second look goes to a different analyst, also after an "unreadable" or a password reset.
 4. Of the stations available to me, I'm offered one in the widest uncovered direction.

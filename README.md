@@ -57,7 +57,7 @@ in it. Errors are JSON, with `error` and `message`.
 
 | An event's field | Allowed | Default |
 |-|-|-|
-| `stations` | 4 to 200, each with a different `code`, a `latitude` and a `longitude` | |
+| `stations` | 4 to 200, each with a different `code`, a `latitude` and a `longitude`, and no two less than 10 metres apart | |
 | `rough_latitude`, `rough_longitude` | Degrees north and east | |
 | `wave_speed_km_s` | 0.1 to 20 | |
 | `depth_km` | 0 to 800, and it's held fixed | 10 |
@@ -70,10 +70,19 @@ The location is the grid point with the least mean absolute residual, which is `
 straight lines at one speed, through a spherical Earth, to stations at sea level. `gap_deg` is the widest
 angle without a reading. If `is_on_grid_edge` is true, a better fit may lie outside the grid.
 
+## Limits
+
+- Stations that are less than 10 metres apart on the ground are one site, as a seismometer's channels are. An event
+  that has two such stations gets 400, with a message that names them.
+- Events that were stored before that rule still open and work, and each of their codes counts as a station. So
+  the location of such an event may rest on fewer than four sites.
+
 ## What's proved, and what isn't
 
 Proved of the stored data, whichever route changes it:
 - An event has a location exactly when four or more stations contribute a reading, and so does its report.
+- No event is entered with two stations less than 10 metres apart, and stations never move. So a location rests on
+  at least four different sites, unless its event was stored before that rule.
 - No code is listed twice in an event. The readings have each station's latest look once, if that gave an
   arrival, and nothing else.
 - The location is the best grid point for the readings as they stand. No point has a lower misfit, and none
@@ -95,8 +104,7 @@ Proved of the queue's functions, which today's routes call:
 - A holder's answer is accepted unless it's in the future, and is stored as it was given, at that station alone.
 
 Where the proofs stop:
-- A station is a code, and an analyst is an account. Two codes at one site count as two stations, and a person
-  with two accounts as two analysts.
+- An analyst is an account, so a person with two accounts counts as two analysts.
 - They take the geometry as given: directions and whether a station has one, distances, travel times and where
   a grid point is.
 - A point's misfit is measured from the median origin time. That no other time fits better is only tested.
@@ -106,11 +114,12 @@ Where the proofs stop:
   claim is in the widest arc, isn't checked again as the server runs. So if a later version locates events
   differently, it has to relocate the stored ones.
 
-Checked on every write as well: the five named rules in src/state.stet, and that a station has one holder.
+Checked on every write as well: the six named rules in src/state.stet, and that a station has one holder.
 
 Only tested:
 - The geometry and the median, against textbook formulas. Offers and `gap_deg` are also checked against
   stations that are put in known directions, or right above the quake, anywhere on Earth.
+- That the 10 metres are measured rightly, anywhere on Earth, and that stations which are farther apart are accepted.
 - The order of stations within the widest arc, and the 30 minutes that a claim lasts. A plain model of the queue
   predicts every offer, on two events at once, with networks that are rings, one-sided or in lines.
 - That the routes pass on what was sent: an event's settings, with their defaults and limits, and an arrival.

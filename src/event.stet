@@ -63,6 +63,19 @@ pub fn Event.has_separate_sites(self) -> Bool {
   }
 }
 
+// The codes of the first two stations that are at one site.
+pub fn Event.find_shared_site(self) -> (Code, Code)? {
+  claim (result is none) == @has_separate_sites()
+
+  for at, later in @stations {
+    if @stations[..at].first_where(it => share_site(it.position, later.position)) is some(earlier) {
+      return (earlier.code, later.code)
+    }
+  }
+
+  none
+}
+
 pub type BadStations = too_few | too_many | listed_twice
 
 pub fn Event.new(name: Name, setup: Setup, tolerance: Tolerance, stations: [Station]) -> Event {

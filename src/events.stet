@@ -4,7 +4,7 @@ import json { Json }
 import server/http { Created, Request, Response, SignedIn, Staff }
 import server/verbs { Verbs }
 import ./earth { Latitude, Longitude, Position }
-import ./event { BadStations, Event, Name, Tolerance, max_stations }
+import ./event { BadStations, Event, Name, Tolerance, max_stations, site_metres }
 import ./locator { Depth, GridSpacing, GridSteps, Setup, WaveSpeed, min_stations }
 import ./queue
 import ./report { EventReport, EventSummary }
@@ -48,9 +48,18 @@ fn NewEvent.to_event(self) -> Event {
     Station(code, Position { latitude, longitude })
   })
 
-  Event(@name, setup, @tolerance_s, stations) catch problem {
+  entered = Event(@name, setup, @tolerance_s, stations) catch problem {
     fail error.with_field(explain(problem), "stations")
   }
+
+  if entered.find_shared_site() is some((one, other)) {
+    // A Code is short and has no odd characters, so it's safe in a reply and in the log.
+    reason =
+      error.any_text("the stations {one} and {other} are less than {site_metres} metres apart")
+    fail error.with_field(error.bad_request(reason), "stations")
+  }
+
+  entered
 }
 
 fn explain(problem: BadStations) -> error.Error {

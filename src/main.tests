@@ -102,7 +102,7 @@ test "an event that makes no sense is refused, and the reply names the field" wi
 test "an event may have 200 stations, and no more" with scenarios {
   with_server(() => {
     (count, status) = each((200, 201), (201, 400))
-    stations = List.filled_by(count, at => Station("S{at}", samples.quake))
+    stations = List.filled_by(count, at => station_at("S{at}", 45.0 + F64(at) / 100.0, -75.0))
     body = event_json(0).replace("[]", "[{stations_json(stations)}]")
     expect log_in("chief").post("/events", body).status() == status
   })
@@ -133,7 +133,8 @@ test "an event with two stations at one site is refused, and the reply names bot
     ] {
       reply = post_stations(stations)
       expect reply.status() == 400 and reply.text_at("field") == "stations"
-      expect reply.text_at("message") == "stations: {named} are less than 10 metres apart"
+      expect reply.text_at("message")
+        == "stations: the stations {named} are less than 10 metres apart"
     }
 
     expect log_in("chief").get("/events").int_at("events.size") == 0
