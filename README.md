@@ -3,7 +3,9 @@
 An HTTP service that asks analysts for the station readings that would best pin down an earthquake.
 A seismologist enters an event. Analysts claim its stations one at a time, widest uncovered direction
 first, and give each an arrival time or report it unreadable. From the fourth reading on, every answer
-relocates the event on a grid, and readings that fit badly go to another analyst for a second look.
+relocates the event on a grid, and readings that fit badly go to another analyst for a second look. So does
+an "unreadable", while the event is *short*: its readings and its stations that have no look yet number
+fewer than four.
 
 ## Running it
 
@@ -89,7 +91,8 @@ Proved of the stored data, whichever route changes it:
   with the same misfit is nearer the rough position. The location's misfit is made of its readings' residuals.
 - A station has at most two looks, by different accounts. Nobody can claim a station that they've read.
 - A station is available to an analyst exactly when nobody has an unexpired claim on it for that event, and it's
-  unread, or its only look is someone else's and misses by more than the tolerance.
+  unread, or its only look is someone else's and either misses by more than the tolerance, or says "unreadable"
+  while the event is short.
 - A station covers its direction exactly when it has such a claim, or a reading that isn't waiting for a second look.
 - Whoever comes to hold a station gets an available one, and no available one is in a wider uncovered arc.
   A station in a covered direction, or in none, counts as being in no arc.
@@ -100,6 +103,8 @@ Proved of the stored data, whichever route changes it:
 
 Proved of the queue's functions, which today's routes call:
 - An analyst who holds nothing is given a station whenever one is available to them.
+- If an event has no location and nobody is at work on it, an analyst is turned away only if every "unreadable"
+  that has had no second look is their own.
 - Claiming again doesn't extend a claim. An analyst whose claim has expired is offered a station afresh.
 - A holder's answer is accepted unless it's in the future, and is stored as it was given, at that station alone.
 
@@ -121,7 +126,8 @@ Only tested:
   stations that are put in known directions, or right above the quake, anywhere on Earth.
 - That the 10 metres are measured rightly, anywhere on Earth, and that stations which are farther apart are accepted.
 - The order of stations within the widest arc, and the 30 minutes that a claim lasts. A plain model of the queue
-  predicts every offer, on two events at once, with networks that are rings, one-sided or in lines.
+  predicts every offer, on two events at once, with networks that are rings, one-sided, in lines or of just
+  four or five stations.
 - That the routes pass on what was sent: an event's settings, with their defaults and limits, and an arrival.
 - The numbers and statuses in a report, the JSON, and the accounts.
 - That acknowledged answers survive crashes, power cuts and full disks, and that simultaneous analysts don't collide.

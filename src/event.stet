@@ -131,11 +131,28 @@ pub fn Event.fits_badly(self, station: Station) -> Bool {
   @residual_ms(station) is some(ms) and ms.abs() > @tolerance.units
 }
 
-// This isn't stored, so a reading that was blamed wrongly is cleared once later ones vindicate it.
-pub fn Event.needs_second_look(self, station: Station) -> Bool {
-  claim result == (station.looks is [only] and @misses(station, only))
+// There would be no location even if every station that has no look yet gave a reading.
+fn Event.is_short(self) -> Bool {
+  @stations.count(station => station.looks.is_empty() or station.reading() is not none)
+    < min_stations
+}
 
-  station.looks.size == 1 and @fits_badly(station)
+// This isn't stored, so a reading that was blamed wrongly is cleared once later ones vindicate it,
+// and an "unreadable" stops waiting once the event can do without it.
+pub fn Event.needs_second_look(self, station: Station) -> Bool {
+  claim result == (station.looks is [only] and @doubts(station, only))
+
+  station.looks.size == 1
+    and if station.reading() is none { @is_short() } else { @fits_badly(station) }
+}
+
+// The look fits badly, or says "unreadable" while fewer than four stations are left that haven't
+// been given up on.
+spec fn Event.doubts(self, station: Station, look: Look) -> Bool {
+  match look.answer {
+    :arrival(_) => @misses(station, look)
+    :unreadable => @stations.count(it => it.looks.last()?.answer != some(:unreadable)) < 4
+  }
 }
 
 // The look gives an arrival that's further than the tolerance from what the location predicts.
@@ -201,7 +218,7 @@ fn Event.is_available(self, station: Station, analyst: Str, claimed: [Code]) -> 
   } else {
     result == match station.looks {
       [] => true
-      [only] => @misses(station, only) and only.analyst != analyst
+      [only] => @doubts(station, only) and only.analyst != analyst
       else => false
     }
   }
@@ -231,6 +248,13 @@ pub fn Event.next_station(self, analyst: Str, claimed: [Code]) -> Station? {
   // While a station is unread and free, nobody is told that there's nothing to do.
   claim if result is none {
     every station in @stations { station.looks.size > 0 or claimed.has(station.code) }
+  }
+
+  // Nor is an event left without a location on one other analyst's word.
+  claim if result is none and @location is none and claimed.is_empty() {
+    every station in @stations {
+      if station.looks is [only] and only.answer is :unreadable { only.analyst == analyst }
+    }
   }
 
   available = @stations.filter(station => @is_available(station, analyst, claimed))

@@ -62,11 +62,11 @@ test "a claimed station isn't offered, and covers its direction" {
   expect new_event().next_code(["N", "S", "W"]) == "E"
 }
 
-test "an unreadable station isn't offered again, and leaves its direction uncovered" {
+test "an unreadable station that can be spared isn't offered again, and covers no direction" {
   var event = new_event()
   event.pick("N")
   event.answer("S", :unreadable)
-  expect event.next_code() == "SW"
+  expect event.next_code() == "SW" and event.next_code(analyst: "bo") == "SW"
 }
 
 test "directions are measured from the location once there is one" {
@@ -191,6 +191,18 @@ test "a second look that finds the station unreadable can take the location away
 
   event.answer("N", :unreadable, "bo")
   expect event.location is none and event.doubted() == []
+}
+
+test "an earlier unreadable gets its second look once the loss of a reading leaves the event short" {
+  var event = Event("", samples.setup, 1, samples.stations[..5])
+  event.answer("NE", :unreadable)
+  for code in ["S", "W", "E"] { event.pick(code) }
+  event.pick("N", 1m)
+  expect not event.doubted().has("NE")
+
+  event.answer("N", :unreadable, "bo")
+  expect event.doubted() == ["NE"]
+  expect event.next_code(analyst: "ann") == "nothing" and event.next_code(analyst: "bo") == "NE"
 }
 
 test "a good reading that's blamed for a bad one is cleared by later readings" {

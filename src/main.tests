@@ -370,6 +370,99 @@ test "a second look that's under way is accepted, even if the reading has come t
   })
 }
 
+// Returns the event's path.
+fn enter_stations(stations: [Station]) -> Text {
+  "/events/" + post_stations(stations).text_at("id")
+}
+
+// Sends the arrival from the example in README.md. X is a fifth station, at 45.3, -74.
+fn give(analyst: TestClient, event: Str, code: Str) -> Reply {
+  seconds = match code {
+    "N" => "08.33"
+    "E" => "11.84"
+    "S" => "10.64"
+    "W" => "11.61"
+    "X" => "17.10"
+    else => panic("no such station")
+  }
+
+  arrival = json.object().put("arrival", "2026-03-01T08:00:{seconds}Z").finish()
+  analyst.post("{event}/stations/{code}/arrival", arrival)
+}
+
+// Expects to be offered these stations in turn, and gives their arrivals.
+fn work_through(analyst: TestClient, event: Str, codes: [Str]) {
+  for code in codes {
+    expect claim_next(analyst, event) == code and give(analyst, event, code).status() == 200
+  }
+}
+
+// Expects to be offered this station, and reports it unreadable.
+fn give_up_on(analyst: TestClient, event: Str, code: Str) -> Reply {
+  expect claim_next(analyst, event) == code
+  analyst.post("{event}/stations/{code}/unreadable", "")
+}
+
+fn status_of(analyst: TestClient, event: Str, code: Str) -> Text {
+  stations = json.parse(analyst.get(event).body).at("stations").items()
+  station =
+    stations.first_where(it => it.at("code").as_text() == code) else panic("no such station")
+  station.at("status").text()
+}
+
+fn place_in(reply: Reply) -> List<Text> {
+  ["latitude", "longitude", "station_count"][..].map(name => reply.json_at("location.{name}"))
+}
+
+test "when an unreadable leaves an event short, another analyst has the last word" with scenarios {
+  with_server(() => {
+    (ann, bo, cy, event) = (hire("ann"), hire("bo"), hire("cy"), enter_stations(the_four()))
+    expect give_up_on(ann, event, "N").int_at("looks_wanted") == 4
+    expect status_of(ann, event, "N") == "needs_second_look"
+    expect ann.get(event).int_at("looks_wanted") == 4
+
+    work_through(ann, event, ["W", "E", "S"])
+    expect ann.get(event).json_at("location") == "null"
+    expect ann.post("{event}/claim", "").status() == 204
+
+    offer = bo.post("{event}/claim", "")
+    expect offer.text_at("station") == "N" and offer.json_at("is_second_look") == "true"
+    if each(true, false) {
+      expect place_in(give(bo, event, "N")) == ["45.96399", "-74.90944", "4"]
+    } else {
+      expect give_up_on(bo, event, "N").json_at("location") == "null"
+      expect status_of(ann, event, "N") == "unreadable"
+    }
+
+    expect ann.get(event).int_at("looks_wanted") == 0
+    expect cy.post("{event}/claim", "").status() == 204
+  })
+}
+
+test "an unreadable waits only while its event is short, but a claimed second look is accepted"
+    with scenarios {
+  with_server(() => {
+    (ann, bo, cy) = (hire("ann"), hire("bo"), hire("cy"))
+    event = enter_stations(the_four() + [station_at("X", 45.3, -74.0)])
+    expect give_up_on(ann, event, "N").int_at("looks_wanted") == 4
+    expect status_of(ann, event, "N") == "unreadable"
+    expect give_up_on(ann, event, "W").int_at("looks_wanted") == 5
+    for code in ["N", "W"] { expect status_of(ann, event, code) == "needs_second_look" }
+
+    work_through(ann, event, ["S", "E", "X"])
+    expect claim_next(bo, event) == "W" and claim_next(cy, event) == "N"
+    expect place_in(give(bo, event, "W")) == ["45.96399", "-74.90944", "4"]
+    if each(true, false) {
+      expect give(cy, event, "N").int_at("location.station_count") == 5
+    } else {
+      expect cy.delete("/claim").status() == 204 and status_of(ann, event, "N") == "unreadable"
+    }
+
+    expect ann.get(event).int_at("looks_wanted") == 0
+    expect cy.post("{event}/claim", "").status() == 204
+  })
+}
+
 test "the location is reported from the fourth reading on" with scenarios {
   with_server(() => {
     (ann, event) = (hire("ann"), enter_event())

@@ -21,15 +21,16 @@ type Step =
 // Stations are known by their position in the event, and both events use the same codes.
 type At = Int where 0 <= it < 8
 
-const everywhere: List<At> = [0, 1, 2, 3, 4, 5, 6, 7]
-
 fn code_of(at: At) -> Text { "S{at}" }
 
-type Network = ring | one_sided | in_lines
+type Network = ring | one_sided | in_lines | four | five
 
 fn Network.positions(self) -> List<Position> {
   degrees: List<(F64, F64)> = match self {
     :ring => return samples.stations.map(station => station.position)
+    // These are soon short of stations.
+    :four => [(46.4, -75.0), (46.0, -74.0), (45.4, -75.0), (46.0, -75.8)]
+    :five => [(46.4, -75.0), (46.0, -74.0), (45.4, -75.0), (46.0, -75.8), (45.3, -74.0)]
     // All are to the north, so the widest gap is most of the circle.
     :one_sided => [
       (46.9, -75.1),
@@ -41,7 +42,8 @@ fn Network.positions(self) -> List<Position> {
       (46.6, -75.0),
       (47.0, -75.6),
     ]
-    // Three are due north of the rough position, and two due south. Two pairs share a position.
+    // Three are due north of the rough position, and two due south. Two pairs share a position, as
+    // they may in an old event.
     :in_lines => [
       (46.8, -75.0),
       (46.4, -75.0),
@@ -65,27 +67,36 @@ data Sheet { positions: List<Position>, event: Event, answers: List<Given> = [] 
 
 fn Sheet.new(network: Network) -> Sheet {
   positions = network.positions()
-  stations = everywhere.map(at => Station(code_of(at), positions[at]))
+  stations = List.filled_by(positions.size, at => Station(code_of(at), positions[at]))
   Sheet { positions, event: Event("", samples.setup, 1, stations) }
 }
+
+fn Sheet.everywhere(self) -> List<At> { List.filled_by(@positions.size, at => At(at)) }
 
 fn Sheet.arrival(self, at: At) -> Moment? {
   if (try @answers.last_where(it => it.at == at)).answer is :arrival(time) { time } else { none }
 }
 
 fn Sheet.readings(self) -> List<Reading> {
-  everywhere.filter_map(at => Reading { position: @positions[at], arrival: try @arrival(at) })
+  @everywhere().filter_map(at => Reading { position: @positions[at], arrival: try @arrival(at) })
 }
 
 // The residual comes from the samples' own travel times. The tolerance is a second.
 fn Sheet.is_doubted(self, at: At) -> Bool {
   (location, arrival) = (@event.location else return false, @arrival(at) else return false)
   travel = samples.arrival_at(@positions[at], @event.centre()) - samples.origin_time
-  @answers.count(it => it.at == at) == 1
-    and (arrival - location.origin_time - travel).ms().abs() > 1000
+  @looks(at) == 1 and (arrival - location.origin_time - travel).ms().abs() > 1000
 }
 
-fn Sheet.wants_look(self, at: At) -> Bool { @is_doubted(at) or not @answers.any(it => it.at == at) }
+fn Sheet.looks(self, at: At) -> Int { @answers.count(it => it.at == at) }
+
+fn Sheet.is_short(self) -> Bool {
+  @readings().size + @everywhere().count(at => @looks(at) == 0) < 4
+}
+
+fn Sheet.wants_look(self, at: At) -> Bool {
+  @looks(at) == 0 or @is_doubted(at) or (@is_short() and @looks(at) == 1 and @arrival(at) is none)
+}
 
 // By the textbook formula, and not by the vectors in earth.
 fn Sheet.tenths_toward(self, at: At) -> Int {
@@ -107,11 +118,11 @@ fn Model.is_held(self, id: EventId, at: At) -> Bool {
 // The station that NOTES.md says should be offered.
 fn Model.due(self, id: EventId, analyst: Analyst) -> At? {
   sheet = @sheets[Int(id)]
-  covering = everywhere.filter(at => {
+  covering = sheet.everywhere().filter(at => {
     @is_held(id, at) or (sheet.arrival(at) is not none and not sheet.is_doubted(at))
   })
 
-  available = everywhere.filter(at => {
+  available = sheet.everywhere().filter(at => {
     sheet.wants_look(at)
       and not @is_held(id, at)
       and not sheet.answers.any(it => it.at == at and it.analyst == analyst)
@@ -191,7 +202,11 @@ fn take_step(edit state: State, edit model: Model, step: Step) {
     :intrude(analyst, id, at) => {
       if model.holds.any(it => (it.analyst, it.id, it.at) == (analyst, id, at)) { return }
       look = Look { analyst: analyst.name, answer: :unreadable, answered_at: model.now }
-      expect answer(edit state, id.name, code_of(at), look) fails error.Error { status: 409, .. }
+      if at < model.sheets[Int(id)].positions.size {
+        expect answer(edit state, id.name, code_of(at), look) fails error.Error { status: 409, .. }
+      } else {
+        expect answer(edit state, id.name, code_of(at), look) fails error.Error { status: 404, .. }
+      }
     }
     :give_back(analyst) => if model.holds.any(it => it.analyst == analyst) {
       release(edit state, analyst.name)
@@ -206,13 +221,13 @@ fn expect_agreement(state: State, model: Model) {
     sheet = model.sheets[Int(id)]
     expect state.events.get(id.name) == sheet.event
     expect sheet.event.stations.map(station => station.reading()?.arrival)
-      == everywhere.map(at => sheet.arrival(at))
+      == sheet.everywhere().map(at => sheet.arrival(at))
 
     (summary, count) = (report.summarize(id.name, sheet.event), sheet.readings().size)
     expect summary.location?.station_count == if count >= 4 { count } else { none }
-    expect summary.looks_wanted == everywhere.count(at => sheet.wants_look(at))
+    expect summary.looks_wanted == sheet.everywhere().count(at => sheet.wants_look(at))
     expect claimed_stations(state, id.name, model.now).map(code => Text(code)).sorted()
-      == everywhere.filter(at => model.is_held(id, at)).map(at => code_of(at))
+      == sheet.everywhere().filter(at => model.is_held(id, at)).map(at => code_of(at))
   }
 
   for analyst in Analyst.all {

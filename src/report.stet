@@ -54,8 +54,8 @@ pub type StationStatus = unread | claimed | read | needs_second_look | fits_badl
 fn status_of(event: Event, station: Station, claimed: [Code]) -> StationStatus {
   if claimed.has(station.code) { return :claimed }
   if station.looks.is_empty() { return :unread }
-  if station.reading() is none { return :unreadable }
   if event.needs_second_look(station) { return :needs_second_look }
+  if station.reading() is none { return :unreadable }
   if event.fits_badly(station) { :fits_badly } else { :read }
 }
 

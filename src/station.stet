@@ -51,7 +51,7 @@ pub fn Station.reading(self) -> Reading? {
 pub fn Station.accepts_look(self, analyst: Str) -> Bool {
   match @looks {
     [] => true
-    [first] => first.answer is :arrival(_) and first.analyst != analyst
+    [first] => first.analyst != analyst
     else => false
   }
 }
