@@ -51,6 +51,7 @@ The first three replies have `"location":null`, and the last has:
 | `POST /events/:id/stations/:code/unreadable` | its holder | Reports the station unreadable, and replies likewise |
 | `POST /members` | seismologist | Adds an account: `name`, `password` and a `role` up to your own (`analyst`, `seismologist`, `admin`) |
 | `PUT /members/:name/access` | a higher role | Takes `enabled`, true or false |
+| `PUT /members/:name/password` | a higher role | Takes a new `password`, and ends the member's sessions. It's the same account afterwards |
 | `POST /login`, `/logout`, `/password` | | Log in with `name` and `password`. Change it with `old_password` and `password` |
 | `GET /healthz` | anyone | Says whether the server is up |
 

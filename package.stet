@@ -8,3 +8,5 @@ limits src/main.stet
   may edit ($DATA or data) including $MORE_DATA
   // Some rules in State.rules are proved and never tested, so no change may skip its proof.
   nobody may use saved_state.Tx.skip_proof
+  // A member's password is reset, or their access changed, only by someone of a higher role.
+  nobody may use members.allowed_by_app, members.as_self

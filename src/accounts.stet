@@ -18,6 +18,7 @@ pub fn add_routes(edit router: http.Router<Text>) {
     group.write("POST /login", log_in)
     group.write("POST /password", change_password)
     group.write("POST /members", add_member)
+    group.write("PUT /members/:name/password", reset_password)
   })
 }
 
@@ -65,6 +66,18 @@ fn set_access(caller: Staff<Text>, request: Request, name: Str, access: Access) 
       members.disable(edit tx, member.id, members.as_staff(caller), database)
     }
 
+    http.empty(204)
+  })
+}
+
+data Reset is Json { password: Text }
+
+// `as_staff` covers only members whose role is lower than the caller's.
+fn reset_password(caller: Staff<Text>, request: Request, name: Str, reset: Reset) -> Response {
+  hash = members.hash_password(reset.password, database)
+  database.write(request, caller, (_, tx) => {
+    member = error.found(tx.members.by_name(name))
+    members.set_password(edit tx, member.id, hash, members.as_staff(caller), database)
     http.empty(204)
   })
 }
