@@ -39,7 +39,7 @@ None.
 - A location from just four readings isn't marked as unchecked.
 - A station's code is up to 32 capitals, digits, dots and dashes.
 - An event can't be edited or removed. To correct its speed, position or stations, enter it again.
-- Seismologists and admins may pick too. They're trusted to give each person one account.
+- Seismologists and admins may pick too. They're trusted to give each person one account, and not to log in with a password that they've set for someone else.
 - A password reset ends the member's sessions and their old password. The account keeps its role, its looks and any claim, and a disabled one stays disabled.
 - A refused reset changes nothing. An analyst always gets 403. For anyone else, a bad password's 400 comes before an unknown name's 404 or a role's 403.
 - Nobody can disable an admin, or reset an admin's password.

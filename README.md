@@ -79,6 +79,10 @@ angle without a reading. If `is_on_grid_edge` is true, a better fit may lie outs
   that has two such stations gets 400, with a message that names them.
 - Events that were stored before that rule still open and work, and each of their codes counts as a station. So
   the location of such an event may rest on fewer than four sites.
+- Four readings are too few to show which one is wrong, so such a location can be far out and still fit well.
+- Nobody outranks an admin, so nobody can disable one or reset their password. That role is for whoever runs the
+  service, who changes its password on handing over.
+- Whoever resets a password can log in as that member, until the member changes it with `POST /password`.
 
 ## What's proved, and what isn't
 
@@ -130,7 +134,8 @@ Only tested:
   predicts every offer, on two events at once, with networks that are rings, one-sided, in lines or of just
   four or five stations.
 - That the routes pass on what was sent: an event's settings, with their defaults and limits, and an arrival.
-- The numbers and statuses in a report, the JSON, and the accounts.
+- The numbers and statuses in a report, the JSON, and the accounts. Password resets are tried for every pair of
+  roles, and package.stet keeps a route from skipping the library's check that its caller's role is higher.
 - That acknowledged answers survive crashes, power cuts and full disks, and that simultaneous analysts don't collide.
 - The largest event, 200 stations on 201 by 201 points. An answer to it takes about 50 ms.
 
