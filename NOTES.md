@@ -14,6 +14,9 @@ None.
 6. I hold one station at a time, across all events, and while I hold it nobody else can claim it or answer for it.
 7. An answer that was acknowledged is never lost or rewritten.
 8. Nobody can reset the password of someone of their own role or a higher one.
+9. A travel time is that of the earliest wave that really reaches the station.
+10. A revised event has the same location and residuals as one that was entered with those settings and has the same readings.
+11. A revision never loses or changes an answer, a claim or an earlier revision.
 
 ## Other rules
 
@@ -38,7 +41,14 @@ None.
 - Depth is held where the seismologist put it, and isn't solved for.
 - A location from just four readings isn't marked as unchecked.
 - A station's code is up to 32 capitals, digits, dots and dashes.
-- An event can't be edited or removed. To correct its speed, position or stations, enter it again.
+- A source that's exactly on a boundary is in the layer above, so it sends a head wave along that boundary.
+- A station's `travel_time_s` and `phase` are from the location, or from the rough position while there's none, at the event's depth. An exact tie between two waves is `direct`.
+- An event can't be removed, and its stations can't be changed. To correct those, enter it again.
+- A seismologist or an admin may revise any event's other fields, whoever entered it, and even if it has two codes at one site.
+- A revision relocates the event at once, so a reading may start or stop waiting for a second look. One that was given still wins, and there's still no third.
+- Claims keep their expiry through a revision, and their answers are accepted even if they're no longer wanted.
+- A refused revision changes nothing. One that changes no value gets 200, and isn't listed in `revisions`.
+- A revision's `location` stays as it was reported just before, whatever is read or revised later.
 - Seismologists and admins may pick too. They're trusted to give each person one account, and not to log in with a password that they've set for someone else.
 - A password reset ends the member's sessions and their old password. The account keeps its role, its looks and any claim, and a disabled one stays disabled.
 - A refused reset changes nothing. An analyst always gets 403. For anyone else, a bad password's 400 comes before an unknown name's 404 or a role's 403.
