@@ -8,6 +8,9 @@ pub type Top = F64 where 0.0 < it <= 800.0        // km
 // It reaches down to the next layer's top, and the last one has no bottom.
 pub data Layer { top_km: Top, speed_km_s: WaveSpeed }
 
+// Shallowest first.
+pub type Layers = List<Layer> where it.size <= 8, "may have at most 8 layers"
+
 // Each layer is deeper and faster than the one overhead.
 pub fn are_in_order(surface_speed_km_s: WaveSpeed, layers: [Layer]) -> Bool {
   every at, layer in layers {
@@ -21,6 +24,10 @@ pub fn are_in_order(surface_speed_km_s: WaveSpeed, layers: [Layer]) -> Bool {
 
 pub type Phase = direct | head
 pub data Wave { seconds: F64, phase: Phase }
+
+pub fn Wave.ms(self) -> Int {
+  (@seconds * 1000.0).round().to_int() else panic("a wave crosses the Earth in days at most")
+}
 
 // A part of a path that's in one layer, by how far it rises or falls there.
 data Leg { height_km: F64, speed_km_s: WaveSpeed }
@@ -114,3 +121,15 @@ fn Paths.earliest(self, direct: Ray, km: F64) -> Wave {
 }
 
 pub fn Paths.first_wave(self, km: F64) -> Wave { @earliest(@direct_ray(mark_near(km)), km) }
+
+// Paths whose direct rays have been traced ahead of time, for a search that needs many waves.
+pub type Fan { pub readonly paths: Paths, rays: List<Ray> }
+
+pub fn Fan.new(paths: Paths, out_to_km: F64) -> Fan {
+  Fan { paths, rays: List.filled_by(mark_near(out_to_km) + 1, mark => paths.direct_ray(mark)) }
+}
+
+pub fn Fan.first_wave(self, km: F64) -> Wave {
+  mark = mark_near(km)
+  @paths.earliest(@rays.get(mark) else @paths.direct_ray(mark), km)
+}

@@ -119,6 +119,15 @@ test "in any crust, the first wave is within 0.6 ms of a plain model's" (seed: u
   }
 }
 
+test "a fan gives its paths' waves, however far out it was traced" (seed: u64) {
+  var rng = random.new(seed)
+  paths = any_ground(edit rng).paths()
+  fan = Fan(paths, 0.5)
+  for at in 0..100 {
+    expect fan.first_wave(F64(at) / 100.0) == paths.first_wave(F64(at) / 100.0)
+  }
+}
+
 // This doesn't look at the rule. A wave that was made up, or left out, would make the time jump.
 test "no wave outruns the fastest rock, or is later than one that goes on along the ground" (
   seed: u64,

@@ -42,6 +42,7 @@ test "a point on the map is that far east, north and down" {
 
 test "distances agree with the haversine formula" (a: Position, b: Position) {
   expect (a.km_to(b) - haversine_km(a, b)).abs() < 0.001
+  expect (a.compass().point(0.0, 0.0, 800.0).ground_km_to(b.vector()) - a.km_to(b)).abs() < 1e-6
   _ = a.azimuth_to(b)
 }
 

@@ -3,9 +3,10 @@ import error
 import json { Json }
 import server/http { Created, Request, Response, SignedIn, Staff }
 import server/verbs { Verbs }
+import ./crust { Depth, Layers, WaveSpeed }
 import ./earth { Latitude, Longitude, Position }
 import ./event { BadStations, Event, Name, Tolerance, max_stations, site_metres }
-import ./locator { Depth, GridSpacing, GridSteps, Setup, WaveSpeed, min_stations }
+import ./locator { GridSpacing, GridSteps, Setup, min_stations }
 import ./queue
 import ./report { EventReport, EventSummary }
 import ./state { database }
@@ -25,6 +26,7 @@ data NewEvent is Json {
   rough_longitude: Longitude,
   depth_km: Depth = 10.0,
   wave_speed_km_s: WaveSpeed,
+  layers: Layers = [],
   grid_spacing_km: GridSpacing = 1.0,
   grid_steps: GridSteps = 100,
   tolerance_s: Tolerance = 1,
@@ -36,12 +38,14 @@ fn NewEvent.to_event(self) -> Event {
     every station in result.stations { station.looks.is_empty() }
   }
 
+  if not crust.are_in_order(@wave_speed_km_s, @layers) { fail bad_layers() }
   setup = Setup {
     rough_position: Position { latitude: @rough_latitude, longitude: @rough_longitude },
     depth_km: @depth_km,
     wave_speed_km_s: @wave_speed_km_s,
     grid_spacing_km: @grid_spacing_km,
     grid_steps: @grid_steps,
+    layers: @layers,
   }
 
   stations = @stations.map((NewStation { code, latitude, longitude }) => {
@@ -60,6 +64,11 @@ fn NewEvent.to_event(self) -> Event {
   }
 
   entered
+}
+
+fn bad_layers() -> error.Error {
+  reason = error.bad_request("each layer must be deeper and faster than what's overhead")
+  error.with_field(reason, "layers")
 }
 
 fn explain(problem: BadStations) -> error.Error {

@@ -3,12 +3,11 @@
 // The best point has the least sum of absolute residuals. Least squares would let one wrong reading
 // drag the location toward itself, and the good readings would then be the ones that look wrong.
 import sorted
+import ./crust { Depth, Fan, Layers, Paths, Wave, WaveSpeed }
 import ./earth { Compass, Position, Vector }
 
 pub const min_stations = 4
 
-pub type WaveSpeed = F64 where 0.1 <= it <= 20.0     // km/s
-pub type Depth = F64 where 0.0 <= it <= 800.0        // km
 pub type GridSpacing = F64 where 0.01 <= it <= 10.0  // km
 pub type GridSteps = Int where 1 <= it <= 100
 
@@ -17,10 +16,11 @@ pub type GridSteps = Int where 1 <= it <= 100
 pub data Setup {
   rough_position: Position,
   depth_km: Depth,
-  wave_speed_km_s: WaveSpeed,
+  wave_speed_km_s: WaveSpeed,  // down to the first layer
   grid_spacing_km: GridSpacing,
   grid_steps: GridSteps,
-}
+  layers: Layers = [],
+} where crust.are_in_order(wave_speed_km_s, layers)
 
 // When the first wave reached a station.
 pub data Reading { position: Position, arrival: Moment }
@@ -43,9 +43,20 @@ fn Setup.source(self, compass: Compass, point: GridPoint) -> Vector {
   compass.point(F64(point.east) * @grid_spacing_km, F64(point.north) * @grid_spacing_km, @depth_km)
 }
 
+fn Setup.paths(self) -> Paths { Paths(@wave_speed_km_s, @layers, @depth_km) }
+
+// Layers are flat, but without any, the wave goes straight through the round Earth.
+fn Setup.first_wave(self, source: Vector, station: Vector) -> Wave {
+  if @layers.is_empty() { return @straight_wave(source, station) }
+  @paths().first_wave(source.ground_km_to(station))
+}
+
+fn Setup.straight_wave(self, source: Vector, station: Vector) -> Wave {
+  Wave { seconds: source.km_to(station) / @wave_speed_km_s, phase: :direct }
+}
+
 fn Setup.travel_ms(self, source: Vector, station: Vector) -> Int {
-  (source.km_to(station) / @wave_speed_km_s * 1000.0).round().to_int()
-    else panic("a wave crosses the Earth in days at most")
+  @first_wave(source, station).ms()
 }
 
 pub fn Setup.epicentre(self, point: GridPoint) -> Position {
@@ -59,12 +70,33 @@ pub fn Setup.residual_ms(self, location: Location, reading: Reading) -> Int {
   reading.arrival.ms() - location.origin_time.ms() - travel_ms
 }
 
-// A search's inputs, with the trigonometry done.
-type Search { setup: Setup, compass: Compass, arrivals: List<(Vector, Int)> }
+// A search's inputs, with the trigonometry done, and the rays traced if there are layers.
+type Search { setup: Setup, compass: Compass, arrivals: List<(Vector, Int)>, fan: Fan? }
 
 fn Search.new(setup: Setup, readings: [Reading]) -> Search {
   arrivals = readings.map(reading => (reading.position.vector(), Int(reading.arrival.ms())))
-  Search { setup, compass: setup.rough_position.compass(), arrivals }
+  fan = if setup.layers.is_empty() { none } else { Fan(setup.paths(), reach_km(setup, readings)) }
+  Search { setup, compass: setup.rough_position.compass(), arrivals, fan }
+}
+
+// No grid point is farther than this from a station. Too low a figure would only slow the search.
+fn reach_km(setup: Setup, readings: [Reading]) -> F64 {
+  var farthest_km = 0.0
+  for reading in readings {
+    farthest_km = max(farthest_km, setup.rough_position.km_to(reading.position))
+  }
+
+  farthest_km + 1.5 * F64(setup.grid_steps) * setup.grid_spacing_km
+}
+
+// The origin time that each reading gives, if the wave set out from this source.
+fn Search.origins(self, source: Vector) -> List<Int> {
+  fan = @fan
+    else return @arrivals.map(((station, ms)) => ms - @setup.straight_wave(source, station).ms())
+
+  // This takes about half as long as it would in one pass, since the processor overlaps the steps.
+  distances = @arrivals.map(((station, _)) => source.ground_km_to(station))
+  List.filled_by(@arrivals.size, at => @arrivals[at].1 - fan.first_wave(distances[at]).ms())
 }
 
 // The best origin time for one point, and the sum of absolute residuals that it leaves.
@@ -75,8 +107,7 @@ fn Search.fit(self, point: GridPoint) -> Fit {
     (ms - @setup.travel_ms(@setup.source(@compass, point), station) - result.origin_ms).abs()
   })
 
-  source = @setup.source(@compass, point)
-  var origins = @arrivals.map(((station, ms)) => ms - @setup.travel_ms(source, station))
+  var origins = @origins(@setup.source(@compass, point))
   origin_ms = median(edit origins)
   Fit { origin_ms, misfit_ms: origins.sum(ms => (ms - origin_ms).abs()) }
 }

@@ -1,4 +1,5 @@
 import random
+import ./crust { Layer }
 import ./samples { arrival_at, origin_time, setup }
 
 // Exact readings of a quake, at the first few sample stations.
@@ -102,11 +103,23 @@ fn least_misfit_ms(grid: Setup, point: GridPoint, readings: [Reading]) -> Int {
   residuals.map(shift => residuals.sum(ms => (ms - shift).abs())).min() else panic("no readings")
 }
 
-test "no point and origin time fit noisy readings better" (delays: [Delay; 8], dropped: u8) {
+test "no point and origin time fit noisy readings better" (
+  delays: [Delay; 8],
+  dropped: u8,
+  is_layered: Bool,
+) {
   var readings = readings_of(samples.quake, 8 - Int(dropped % 5))
   for at in 0..readings.size { readings[at].arrival += Duration.from_ms(delays[at]) }
 
-  grid = Setup { ..setup, grid_spacing_km: 5.0, grid_steps: 4 }
+  // The nearer stations get the direct wave, and the farther ones a head wave.
+  layers = [Layer { top_km: 5.0, speed_km_s: 6.1 }, Layer { top_km: 15.0, speed_km_s: 8.0 }]
+  grid = Setup {
+    ..setup,
+    grid_spacing_km: 5.0,
+    grid_steps: 4,
+    layers: layers.first_items(if is_layered { 2 } else { 0 }),
+  }
+
   location = locate(grid, readings) else panic("there are enough readings")
   misfit = readings.sum(reading => grid.residual_ms(location, reading).abs())
   for east in -4..=4 {

@@ -666,13 +666,13 @@ test "a report gives each look as it was sent, and no residual without a reading
   })
 }
 
-// The sample event's stations, with the least that has to be sent, and then these fields.
-fn event_json_with(fields: [(Str, Str)]) -> Text {
+// An event with the least that has to be sent, and then these fields.
+fn event_json_with(fields: [(Str, Str)], stations: [Station] = samples.stations) -> Text {
   var values =
     Map.of_pairs([("rough_latitude", "46"), ("rough_longitude", "-75"), ("wave_speed_km_s", "6")])
   for (name, value) in fields { values[name] = value }
   members = values.map((name, value) => "\"{name}\":{value},").join("")
-  "\{{members}\"stations\":[{stations_json(samples.stations)}]}"
+  "\{{members}\"stations\":[{stations_json(stations)}]}"
 }
 
 test "an event gets the settings that were sent, or else the defaults in README.md" with scenarios {
@@ -681,6 +681,7 @@ test "an event gets the settings that were sent, or else the defaults in README.
     defaults = [
       ("name", `""`),
       ("depth_km", "10"),
+      ("layers", "[]"),
       ("grid_spacing_km", "1"),
       ("grid_steps", "100"),
       ("tolerance_s", "1.000"),
@@ -695,6 +696,7 @@ test "an event gets the settings that were sent, or else the defaults in README.
       ("rough_longitude", "-74.5"),
       ("wave_speed_km_s", "3.5"),
       ("depth_km", "18"),
+      ("layers", `[{"top_km":0.5,"speed_km_s":6},{"top_km":36,"speed_km_s":8.2}]`),
       ("grid_spacing_km", "0.25"),
       ("grid_steps", "7"),
       ("tolerance_s", "0.125"),
@@ -772,6 +774,105 @@ test "the grid, the depth and the speed that were sent decide the location" with
   })
 }
 
+// Seven stations out to 300 km, and when a quake's waves reached them through `mantle`.
+const the_seven: List<(Code, Latitude, Longitude, Text)> = [
+  ("O", 46.0, -75.0, "02.07"),
+  ("A", 46.4, -75.3, "09.34"),
+  ("B", 46.0, -74.0, "11.47"),
+  ("C", 45.3, -75.6, "14.81"),
+  ("D", 48.5, -73.5, "43.30"),
+  ("E", 45.0, -71.5, "41.49"),
+  ("F", 43.8, -74.5, "36.15"),
+]
+
+const mantle = `[{"top_km":36,"speed_km_s":8.2}]`
+
+fn layers_json(layers: [(F64, F64)]) -> Text {
+  objects =
+    layers.map(((top, speed)) => json.object().put("top_km", top).put("speed_km_s", speed).finish())
+  "[" + objects.join(",") + "]"
+}
+
+fn post_seven(fields: [(Str, Str)]) -> Reply {
+  stations =
+    the_seven.map(((code, latitude, longitude, _)) => station_at(code, latitude, longitude))
+  log_in("chief")
+    .post("/events", event_json_with([("wave_speed_km_s", "6.2")][..] + fields, stations))
+}
+
+// Returns the event's path.
+fn enter_seven(fields: [(Str, Str)]) -> Text { "/events/" + post_seven(fields).text_at("id") }
+
+// Claims one of the seven, gives its arrival, and returns its code.
+fn read_one(analyst: TestClient, event: Str) -> Text {
+  code = claim_next(analyst, event)
+  (_, _, _, seconds) = the_seven.first_where(it => it.0 == code) else panic("no such station")
+  arrival = json.object().put("arrival", "2026-03-01T08:00:{seconds}Z").finish()
+  expect analyst.post("{event}/stations/{code}/arrival", arrival).status() == 200
+  code
+}
+
+fn read_seven(analyst: TestClient, event: Str) {
+  for _ in the_seven { _ = read_one(analyst, event) }
+}
+
+fn fit_in(reply: Reply, location: Str = "location") -> List<Text> {
+  ["latitude", "longitude", "misfit_s"][..].map(name => reply.json_at("{location}.{name}"))
+}
+
+fn statuses_in(reply: Reply) -> List<Text> {
+  List.filled_by(reply.int_at("stations.size"), at => reply.text_at("stations.{at}.status"))
+}
+
+test "with the mantle, near and distant stations all fit" with scenarios {
+  with_server(() => {
+    (ann, event) = (hire("ann"), enter_seven([("layers", mantle)]))
+    read_seven(ann, event)
+    shown = ann.get(event)
+    expect fit_in(shown) == ["45.96399", "-74.90944", "0.002"]
+    expect shown.int_at("location.station_count") == 7 and shown.int_at("looks_wanted") == 0
+    expect statuses_in(shown).all(status => status == "read")
+  })
+}
+
+fn good_layers(count: Size) -> Text {
+  layers_json(List.filled_by(count, at => (F64(10 + at), F64(7 + at))))
+}
+
+// Values of `layers` that are refused under a surface speed of 6.2.
+fn bad_layers() -> List<Text> {
+  [
+    layers_json([(0.0, 8.2)]),
+    layers_json([(801.0, 8.2)]),
+    layers_json([(36.0, 6.2)]),
+    layers_json([(36.0, 20.1)]),
+    layers_json([(36.0, 7.0), (36.0, 8.2)]),
+    layers_json([(36.0, 7.0), (20.0, 8.2)]),
+    layers_json([(20.0, 8.2), (36.0, 7.0)]),
+    layers_json([(20.0, 7.0), (30.0, 8.2), (36.0, 8.2)]),
+    good_layers(9),
+    `[{"top_km":36}]`,
+    `[{"top_km":36,"speed_km_s":8.2,"density":3}]`,
+    `{"top_km":36,"speed_km_s":8.2}`,
+    "[null]",
+    "null",
+  ]
+}
+
+test "an event has up to eight layers, each deeper and faster than the one overhead"
+    with scenarios {
+  with_server(() => {
+    for layers in bad_layers() {
+      reply = post_seven([("layers", layers)])
+      expect reply.status() == 400 and reply.text_at("field").starts_with("layers")
+    }
+
+    for layers in [layers_json([(800.0, 20.0)]), good_layers(8)] {
+      expect post_seven([("layers", layers)]).status() == 201
+    }
+  })
+}
+
 test "events are listed newest first, a page at a time" with scenarios {
   with_server(() => {
     (chief, older, newer) = (log_in("chief"), enter_event(), enter_event())
@@ -826,7 +927,11 @@ fn set_up_shift(name: Str) -> Customer {
   _ = log_in("chief").post("/members", member_json("{name}-admin", :admin))
   named = event_json(5).replace(
     `"stations"`,
-    `"name":"` + name + `","depth_km":10,"tolerance_s":0.5,"grid_spacing_km":1,"stations"`,
+    `"name":"`
+      + name
+      + `","depth_km":10,"tolerance_s":0.5,"grid_spacing_km":1,"layers":`
+      + mantle
+      + `,"stations"`,
   )
   event = "/events/" + seismologist.post("/events", named).text_at("id")
   for _ in 0..3 { _ = pick(analyst, event, claim_next(analyst, event)) }

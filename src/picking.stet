@@ -13,7 +13,7 @@ pub fn add_routes(edit router: http.Router<Text>) {
   router.read("GET /claim", show_claim)
   router.write("DELETE /claim", release)
 
-  // The largest search takes about 50 ms, and this leaves room for a much slower machine.
+  // The largest search takes about 0.3 s, and this leaves room for a slower machine.
   router.with(http.Options { cpu: 1s }, group => {
     group.write("POST /events/:id/stations/:code/arrival", give_arrival)
     group.write("POST /events/:id/stations/:code/unreadable", report_unreadable)

@@ -2,6 +2,7 @@
 import json { Json }
 import server/members { Members }
 import ./coverage
+import ./crust { Layer }
 import ./event { Event, Seconds }
 import ./station { Code, Look, Station }
 
@@ -110,6 +111,7 @@ pub data EventReport {
   rough_longitude: F64,
   depth_km: F64,
   wave_speed_km_s: F64,
+  layers: List<Layer>,
   grid_spacing_km: F64,
   grid_steps: Int,
   tolerance_s: Seconds,
@@ -128,6 +130,7 @@ pub fn report_event(id: Str, event: Event, claimed: [Code], people: Members) -> 
     rough_longitude: event.setup.rough_position.longitude,
     depth_km: event.setup.depth_km,
     wave_speed_km_s: event.setup.wave_speed_km_s,
+    layers: event.setup.layers,
     grid_spacing_km: event.setup.grid_spacing_km,
     grid_steps: event.setup.grid_steps,
     tolerance_s: event.tolerance,
