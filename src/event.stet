@@ -1,8 +1,9 @@
 // An earthquake: its stations, where their readings put it, and which to ask for next.
 import server/store
 import ./coverage { Bearing }
+import ./crust { Wave }
 import ./earth { Azimuth, Position }
-import ./locator { Location, Reading, Setup, min_stations }
+import ./locator { GridPoint, Location, Reading, Setup, min_stations }
 import ./station { Code, Look, Station }
 
 pub const max_stations = 200
@@ -166,6 +167,11 @@ spec fn Event.misses(self, station: Station, look: Look) -> Bool {
 // Where directions are measured from: the location, or until there is one, the rough position.
 pub fn Event.centre(self) -> Position {
   if @location is some(location) { @setup.epicentre(location.point) } else { @setup.rough_position }
+}
+
+// The first wave to reach the station from under that centre.
+pub fn Event.wave_to(self, station: Station) -> Wave {
+  @setup.wave_from(@location?.point else GridPoint { east: 0, north: 0 }, station.position)
 }
 
 pub fn Event.bearing(self, station: Station) -> Bearing {

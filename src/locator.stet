@@ -63,6 +63,11 @@ pub fn Setup.epicentre(self, point: GridPoint) -> Position {
   @source(@rough_position.compass(), point).position()
 }
 
+// The first wave that reaches a station from a quake at this point.
+pub fn Setup.wave_from(self, point: GridPoint, station: Position) -> Wave {
+  @first_wave(@source(@rough_position.compass(), point), station.vector())
+}
+
 // How much later the reading is than the location predicts.
 pub fn Setup.residual_ms(self, location: Location, reading: Reading) -> Int {
   source = @source(@rough_position.compass(), location.point)

@@ -824,6 +824,34 @@ fn statuses_in(reply: Reply) -> List<Text> {
   List.filled_by(reply.int_at("stations.size"), at => reply.text_at("stations.{at}.status"))
 }
 
+// A station's travel time, with an h after it if that's a head wave's.
+fn travel_in(reply: Reply, at: Int) -> Text {
+  phase = reply.text_at("stations.{at}.phase")
+  expect phase is "direct" | "head"
+  reply.json_at("stations.{at}.travel_time_s") + if phase == "head" { " h" } else { "" }
+}
+
+// Two times are a millisecond below the ticket's, which allows 3. Worked out apart from this
+// program, they're 40.508458 and 10.545499.
+test "before any answer, travel times and phases are from the rough position" with scenarios {
+  with_server(() => {
+    four = layers_json([(1.0, 6.0), (6.0, 6.7), (30.0, 7.1), (45.0, 7.75)])
+    for (speed, layers, depth, expected) in [
+      ("6.2", "[]", "10", ["1.613", "8.236", "12.553", "48.395"]),
+      ("6.2", mantle, "10", ["1.613", "8.242", "12.562", "43.147 h"]),
+      ("6.2", mantle, "0", ["0.000", "8.083", "12.458", "44.203 h"]),
+      ("6.2", mantle, "35", ["5.645", "9.859", "13.325 h", "40.508 h"]),
+      ("6.2", mantle, "36", ["5.806", "9.912 h", "13.220 h", "40.403 h"]),
+      ("6.2", mantle, "50", ["7.514", "10.545", "13.522", "40.449"]),
+      ("5", four, "3", ["0.533", "8.206 h", "12.255 h", "45.020 h"]),
+      ("5", four, "35", ["5.320", "9.256", "12.793", "42.620 h"]),
+    ] {
+      shown = post_seven([("wave_speed_km_s", speed), ("layers", layers), ("depth_km", depth)])
+      for i, at in [0, 1, 2, 4] { expect travel_in(shown, at) == expected[i] }  // O, A, B and D
+    }
+  })
+}
+
 test "with the mantle, near and distant stations all fit" with scenarios {
   with_server(() => {
     (ann, event) = (hire("ann"), enter_seven([("layers", mantle)]))
@@ -832,6 +860,7 @@ test "with the mantle, near and distant stations all fit" with scenarios {
     expect fit_in(shown) == ["45.96399", "-74.90944", "0.002"]
     expect shown.int_at("location.station_count") == 7 and shown.int_at("looks_wanted") == 0
     expect statuses_in(shown).all(status => status == "read")
+    expect travel_in(shown, 0) == "2.072" and travel_in(shown, 4) == "43.299 h"
   })
 }
 

@@ -2,7 +2,7 @@
 import json { Json }
 import server/members { Members }
 import ./coverage
-import ./crust { Layer }
+import ./crust { Layer, Phase }
 import ./event { Event, Seconds }
 import ./station { Code, Look, Station }
 
@@ -77,6 +77,8 @@ pub data StationReport {
   longitude: F64,
   azimuth_deg: Tenths?,
   distance_km: Kilometres,
+  travel_time_s: Seconds,
+  phase: Phase,
   status: StationStatus,
   arrival: Moment?,
   residual_s: Seconds?,
@@ -89,13 +91,15 @@ fn report_station(
   claimed: [Code],
   people: Members,
 ) -> StationReport {
-  bearing = event.bearing(station)
+  (bearing, wave) = (event.bearing(station), event.wave_to(station))
   StationReport {
     code: station.code,
     latitude: station.position.latitude,
     longitude: station.position.longitude,
     azimuth_deg: bearing.azimuth.map(tenths => Tenths.units(tenths)),
     distance_km: Kilometres.units(bearing.distance_m),
+    travel_time_s: Seconds.units(wave.ms()),
+    phase: wave.phase,
     status: status_of(event, station, claimed),
     arrival: station.reading()?.arrival,
     residual_s: event.residual_ms(station).map(ms => Seconds.units(ms)),
