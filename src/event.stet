@@ -4,6 +4,8 @@ import ./coverage { Bearing }
 import ./crust { Wave }
 import ./earth { Azimuth, Position }
 import ./locator { GridPoint, Location, Reading, Setup, min_stations }
+import ./report
+import ./revision { Changes, Revision }
 import ./station { Code, Look, Station }
 
 pub const max_stations = 200
@@ -18,6 +20,7 @@ pub type Event {
   pub readonly tolerance: Tolerance,  // the largest residual that counts as fitting
   pub readonly stations: List<Station>,
   pub readonly location: Location? = none,
+  pub readonly revisions: List<Revision> = [],  // oldest first
 }
   claim @stations.size <= max_stations
   // No station is listed twice.
@@ -121,6 +124,24 @@ pub fn Event.record(edit self, at: Int, look: Look) {
 
   @stations[at].add_look(look)
   @location = locator.locate(@setup, readings_of(@stations))
+}
+
+pub type BadLayers {}
+
+// Changes the settings, notes what they were, and locates the event afresh.
+pub fn Event.revise(edit self, changes: Changes, by: Str, at: Moment) {
+  var revised = Event {
+    ..self,
+    name: changes.name else @name,
+    setup: changes.applied_to(@setup) else fail BadLayers {},
+    tolerance: changes.tolerance_s else @tolerance,
+  }
+
+  was = revision.replaced(self, revised)
+  if was == Changes {} { return }
+  revised.revisions.push(Revision { by, at, was, location: report.report_location(self) })
+  revised.location = locator.locate(revised.setup, revised.readings())
+  self = revised
 }
 
 // How much later the station's reading is than the location predicts.

@@ -1,9 +1,12 @@
-// Analysts claim, answer and wander off in any order, on two events at once. After each step, the
-// queue is compared with a plain model that knows who holds what and who has answered what.
+// Analysts claim, answer and wander off in any order, on two events at once, which are revised
+// under them. After each step, the queue is compared with a plain model that knows who holds what
+// and who has answered what.
+import ./crust { Layer }
 import ./earth { Position }
-import ./event { Event }
-import ./locator { Reading }
+import ./event { Event, Seconds }
+import ./locator { Reading, Setup }
 import ./report
+import ./revision { Changes }
 import ./samples
 import ./station { Answer, Station }
 
@@ -16,7 +19,32 @@ type Step =
   | finish(Analyst, EventId, Skill)
   | intrude(Analyst, EventId, At)
   | give_back(Analyst)
+  | revise(EventId, Settings)
   | idle
+
+// What a revision sets. The samples' quake has no layers, so with them good readings may fit badly.
+data Settings { is_layered: Bool = false, is_lenient: Bool = false }
+
+fn Settings.setup(self) -> Setup {
+  if not @is_layered { return samples.setup }
+  Setup { ..samples.setup, layers: [Layer { top_km: 10.0, speed_km_s: 8.0 }], grid_steps: 8 }
+}
+
+fn Settings.tolerance_ms(self) -> Int {
+  if @is_lenient { 5000 } else { 1000 }
+}
+
+// Through the layer, the source is on its top. The head wave leaves it at the critical angle.
+fn Settings.travel(self, epicentre: Position, station: Position) -> Duration {
+  if not @is_layered {
+    return samples.arrival_at(station, epicentre) - samples.origin_time
+  }
+
+  km = epicentre.km_to(station)
+  rising_km = min(km, 10.0 * (6.0 / 8.0).asin().tan())
+  seconds = (km - rising_km) / 8.0 + rising_km.hypot(10.0) / 6.0
+  Duration.from_ms((seconds * 1000.0).round().to_int() else panic("it's finite"))
+}
 
 // Stations are known by their position in the event, and both events use the same codes.
 type At = Int where 0 <= it < 8
@@ -63,7 +91,13 @@ data Hold { analyst: Analyst, id: EventId, at: At, since: Moment }
 data Given { analyst: Analyst, at: At, answer: Answer }
 
 // What's been said about one event, and where the queue last put it.
-data Sheet { positions: List<Position>, event: Event, answers: List<Given> = [] }
+data Sheet {
+  positions: List<Position>,
+  event: Event,
+  answers: List<Given> = [],
+  settings: Settings = Settings {},
+  revision_count: Int = 0,
+}
 
 fn Sheet.new(network: Network) -> Sheet {
   positions = network.positions()
@@ -81,11 +115,12 @@ fn Sheet.readings(self) -> List<Reading> {
   @everywhere().filter_map(at => Reading { position: @positions[at], arrival: try @arrival(at) })
 }
 
-// The residual comes from the samples' own travel times. The tolerance is a second.
+// The residual comes from the model's own travel times.
 fn Sheet.is_doubted(self, at: At) -> Bool {
   (location, arrival) = (@event.location else return false, @arrival(at) else return false)
-  travel = samples.arrival_at(@positions[at], @event.centre()) - samples.origin_time
-  @looks(at) == 1 and (arrival - location.origin_time - travel).ms().abs() > 1000
+  travel = @settings.travel(@event.centre(), @positions[at])
+  @looks(at) == 1
+    and (arrival - location.origin_time - travel).ms().abs() > @settings.tolerance_ms()
 }
 
 fn Sheet.looks(self, at: At) -> Int { @answers.count(it => it.at == at) }
@@ -185,7 +220,22 @@ fn finish(edit state: State, edit model: Model, analyst: Analyst, skill: Skill) 
   edit sheet = model.sheets[Int(id)]
   sheet.answers.push(Given { analyst, at, answer: given })
   sheet.event = state.events.get(id.name) else panic("the event is there")
-  expect sheet.event.location == locator.locate(samples.setup, sheet.readings())
+  expect sheet.event.location == locator.locate(sheet.settings.setup(), sheet.readings())
+}
+
+fn revise(edit state: State, edit model: Model, id: EventId, settings: Settings) {
+  edit sheet = model.sheets[Int(id)]
+  (setup, earlier) = (settings.setup(), copy sheet.event)
+  tolerance_s = Seconds.units(settings.tolerance_ms())
+  changes = Changes { layers: setup.layers, grid_steps: setup.grid_steps, tolerance_s }
+  sheet.event.revise(changes, "sam", model.now)
+  state.events.put(id.name, sheet.event)
+
+  if settings != sheet.settings { sheet.revision_count += 1 }
+  sheet.settings = settings
+  expect sheet.event.stations == earlier.stations
+  expect sheet.event.revisions.first_items(earlier.revisions.size) == earlier.revisions
+  expect sheet.event.location == locator.locate(setup, sheet.readings())
 }
 
 fn take_step(edit state: State, edit model: Model, step: Step) {
@@ -212,6 +262,7 @@ fn take_step(edit state: State, edit model: Model, step: Step) {
       release(edit state, analyst.name)
       model.holds.retain(it => it.analyst != analyst)
     }
+    :revise(id, settings) => revise(edit state, edit model, id, settings)
     :idle => model.now += 15m
   }
 }
@@ -220,6 +271,7 @@ fn expect_agreement(state: State, model: Model) {
   for id in EventId.all {
     sheet = model.sheets[Int(id)]
     expect state.events.get(id.name) == sheet.event
+    expect sheet.event.revisions.size == sheet.revision_count
     expect sheet.event.stations.map(station => station.reading()?.arrival)
       == sheet.everywhere().map(at => sheet.arrival(at))
 

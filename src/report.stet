@@ -2,7 +2,7 @@
 import json { Json }
 import server/members { Members }
 import ./coverage
-import ./crust { Layer, Phase }
+import ./crust { Depth, Layer, Phase }
 import ./event { Event, Seconds }
 import ./station { Code, Look, Station }
 
@@ -10,10 +10,11 @@ pub type Degrees = Decimal(5)  // about a metre
 pub type Tenths = Decimal(1)
 pub type Kilometres = Decimal(3)
 
+// A revision stores one of these.
 pub data LocationReport {
   latitude: Degrees,
   longitude: Degrees,
-  depth_km: F64,
+  depth_km: Depth,
   origin_time: Moment,
   misfit_s: Seconds,  // the mean absolute residual, which the search makes least
   rms_s: Seconds,

@@ -3,6 +3,8 @@ import server/saved_state { Tx }
 import server/store
 import ./event { Event }
 import ./queue
+import ./report
+import ./revision { Changes, Revision }
 import ./role { Role }
 import ./station { Code, Station }
 
@@ -64,6 +66,22 @@ pub State is saved_state.Stored {
     kept_history_intact =
       tx.keeps_rule("an event and its answers are never removed or rewritten", history_intact)
     proved require kept_history_intact
+
+    revised_openly = events.all_changes(before.events, (_, was, now) => {
+      later = now else return true
+      earlier = was else return later.revisions.is_empty()
+      replaced = revision.replaced(earlier, later)
+      if replaced == Changes {} { return later.revisions == earlier.revisions }
+      location = report.report_location(earlier)
+      noted = Revision { by: tx.user_id, at: tx.now, was: replaced, location }
+      tx.role >= Role.seismologist.rank and later.revisions == earlier.revisions + [noted]
+    })
+
+    kept_revised_openly = tx.keeps_rule(
+      "only a seismologist revises an event, and each revision is kept",
+      revised_openly,
+    )
+    proved require kept_revised_openly
 
     answered_by_holder = events.all_changes(before.events, (id, was, now) => {
       later = now else return true
@@ -156,15 +174,12 @@ pub proof fn new_state_is_valid() {
   claim State {}.has_sound_claims()
 }
 
-// Only looks may be added, and the location may move with them.
+// Stations stay as they are, but for added looks. The settings and revisions have their own rule.
 fn keeps_history(earlier: Event, later: Event) -> Bool {
   // A new field won't compile until it's listed here.
-  Event { name, setup, tolerance, stations, location: _ } = earlier
+  Event { stations, name: _, setup: _, tolerance: _, location: _, revisions: _ } = earlier
 
-  later.name == name
-    and later.setup == setup
-    and later.tolerance == tolerance
-    and later.stations.size == stations.size
+  later.stations.size == stations.size
     and every at, station in stations { keeps_looks(station, later.stations[at]) }
 }
 

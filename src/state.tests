@@ -1,5 +1,6 @@
 // These tests break each rule in `State.rules` on purpose. The routes never do, so nothing else
 // would notice if a rule were weakened or removed.
+import ./crust { Depth }
 import ./locator { Setup }
 import ./samples
 import ./station { Answer, Look }
@@ -78,7 +79,7 @@ test "an event and its answers are never removed or rewritten" {
   })
 }
 
-test "an event can't be edited" {
+test "an event can't be edited without a revision, nor its stations at all" {
   var before = State {}
   before.events.put("e", samples.new_event())
   (setup, stations) = (samples.setup, samples.stations)
@@ -96,6 +97,35 @@ test "an event can't be edited" {
     Event("Sample", setup, 1, [Station(first.code, samples.quake)] + others),
   )
   expect not is_allowed(before, "ann", :admin, state => state.events.put("e", edited))
+}
+
+// The sample event, which Sam has revised to each of these depths in turn.
+fn revised_to(depths: [Depth], by: Str = "sam", at: Moment = Moment.epoch()) -> Event {
+  var event = samples.new_event()
+  for depth_km in depths { event.revise(Changes { depth_km }, by, at) }
+  event
+}
+
+fn may_replace(earlier: Event, later: Event, role: Role = :admin) -> Bool {
+  var before = State {}
+  before.events.put("e", earlier)
+  is_allowed(before, "sam", role, state => state.events.put("e", later))
+}
+
+test "only a seismologist revises an event, in their own name and at the time" {
+  role = each(Role.all)
+  expect may_replace(revised_to([]), revised_to([5.0]), role) == (role != :analyst)
+  expect not may_replace(revised_to([]), revised_to([5.0], by: "bo"), role)
+  expect not may_replace(revised_to([]), revised_to([5.0], at: Moment.epoch() + 1s), role)
+}
+
+test "a revision is never removed, rewritten or made up" {
+  expect may_replace(revised_to([5.0]), revised_to([5.0, 6.0]))
+  expect not may_replace(revised_to([5.0, 10.0]), revised_to([]))
+  expect not may_replace(revised_to([5.0]), revised_to([4.0, 6.0]))
+  expect not may_replace(revised_to([4.0, 5.0]), revised_to([3.0, 5.0, 6.0]))
+  expect not may_replace(revised_to([]), revised_to([5.0, 10.0]))
+  expect not is_allowed(State {}, "sam", :admin, state => state.events.put("e", revised_to([5.0])))
 }
 
 test "nobody claims a station that they've already read" {
