@@ -1,21 +1,25 @@
-// The routes for entering events and reading them.
+// The routes for entering events, revising them and reading them.
 import error
 import json { Json }
 import server/http { Created, Request, Response, SignedIn, Staff }
 import server/verbs { Verbs }
 import ./crust { Depth, Layers, WaveSpeed }
 import ./earth { Latitude, Longitude, Position }
-import ./event { BadStations, Event, Name, Tolerance, max_stations, site_metres }
+import ./event { BadLayers, BadStations, Event, Name, Tolerance, max_stations, site_metres }
 import ./locator { GridSpacing, GridSteps, Setup, min_stations }
 import ./queue
 import ./report { EventReport, EventSummary }
-import ./state { database }
+import ./revision { Changes }
+import ./state { State, database }
 import ./station { Code, Station }
 
 pub fn add_routes(edit router: http.Router<Text>) {
   router.write("POST /events", create)
   router.read("GET /events", list)
   router.read("GET /events/:id", show)
+
+  // A revision searches the grid, as an answer does.
+  router.with(http.Options { cpu: 1s }, group => group.write("PATCH /events/:id", revise))
 }
 
 data NewStation { code: Code, latitude: Latitude, longitude: Longitude }
@@ -85,6 +89,21 @@ fn create(caller: Staff<Text>, request: Request, new: NewEvent) -> Response {
     state.events.insert(id, entered)
     Created(report.report_event(id, entered, [], tx.members)).respond()
   })
+}
+
+fn revise(caller: Staff<Text>, request: Request, id: Str, changes: Changes) -> Response {
+  database.write(request, caller, (state, tx) => {
+    save_revision(edit state, id, changes, tx.user_id, tx.now)
+    revised = error.found(state.events.get(id))
+    claimed = queue.claimed_stations(state, id, tx.now)
+    http.json_of(200, report.report_event(id, revised, claimed, tx.members))
+  })
+}
+
+pub fn save_revision(edit state: State, id: Str, changes: Changes, by: Str, now: Moment) {
+  var found = error.found(state.events.get(id))
+  found.revise(changes, by, now) catch BadLayers(_) { fail bad_layers() }
+  state.events.put(id, found)
 }
 
 fn show(_: SignedIn<Text>, id: Str) -> EventReport {

@@ -4,6 +4,7 @@
 import ./crust { Layer }
 import ./earth { Position }
 import ./event { Event, Seconds }
+import ./events
 import ./locator { Reading, Setup }
 import ./report
 import ./revision { Changes }
@@ -228,8 +229,8 @@ fn revise(edit state: State, edit model: Model, id: EventId, settings: Settings)
   (setup, earlier) = (settings.setup(), copy sheet.event)
   tolerance_s = Seconds.units(settings.tolerance_ms())
   changes = Changes { layers: setup.layers, grid_steps: setup.grid_steps, tolerance_s }
-  sheet.event.revise(changes, "sam", model.now)
-  state.events.put(id.name, sheet.event)
+  events.save_revision(edit state, id.name, changes, "sam", model.now)
+  sheet.event = state.events.get(id.name) else panic("the event is there")
 
   if settings != sheet.settings { sheet.revision_count += 1 }
   sheet.settings = settings

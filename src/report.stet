@@ -4,6 +4,7 @@ import server/members { Members }
 import ./coverage
 import ./crust { Depth, Layer, Phase }
 import ./event { Event, Seconds }
+import ./revision { Changes, Revision }
 import ./station { Code, Look, Station }
 
 pub type Degrees = Decimal(5)  // about a metre
@@ -63,10 +64,13 @@ fn status_of(event: Event, station: Station, claimed: [Code]) -> StationStatus {
 
 pub data LookReport { analyst: Text, arrival: Moment?, answered_at: Moment }
 
+fn name_of(member_id: Str, people: Members) -> Text {
+  people.get(member_id)?.name else panic("accounts are never removed")
+}
+
 fn report_look(look: Look, people: Members) -> LookReport {
-  analyst = people.get(look.analyst) else panic("accounts are never removed")
   LookReport {
-    analyst: analyst.name,
+    analyst: name_of(look.analyst, people),
     arrival: if look.answer is :arrival(arrival) { arrival } else { none },
     answered_at: look.answered_at,
   }
@@ -108,7 +112,18 @@ fn report_station(
   }
 }
 
-// The event as it was entered, with its defaults filled in, and where the work on it stands.
+pub data RevisionReport { by: Text, at: Moment, was: Changes, location: LocationReport? }
+
+fn report_revision(made: Revision, people: Members) -> RevisionReport {
+  RevisionReport {
+    by: name_of(made.by, people),
+    at: made.at,
+    was: made.was,
+    location: made.location,
+  }
+}
+
+// The event's present settings, with their defaults filled in, and where the work on it stands.
 pub data EventReport {
   id: Text,
   name: Text,
@@ -123,6 +138,7 @@ pub data EventReport {
   looks_wanted: Int,
   location: LocationReport?,
   stations: List<StationReport>,
+  revisions: List<RevisionReport>,
 }
 
 pub fn report_event(id: Str, event: Event, claimed: [Code], people: Members) -> EventReport {
@@ -142,6 +158,7 @@ pub fn report_event(id: Str, event: Event, claimed: [Code], people: Members) -> 
     looks_wanted: event.stations.count(station => event.wants_look(station)),
     location: report_location(event),
     stations: event.stations.map(station => report_station(event, station, claimed, people)),
+    revisions: event.revisions.map(it => report_revision(it, people)),
   }
 }
 
@@ -156,5 +173,6 @@ pub fn summarize(id: Str, event: Event) -> EventSummary {
 
 pub LookReport is Json { writes_null = true }
 pub StationReport is Json { writes_null = true }
+pub RevisionReport is Json { writes_null = true }
 pub EventReport is Json { writes_null = true }
 pub EventSummary is Json { writes_null = true }
