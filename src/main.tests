@@ -521,6 +521,10 @@ test "a reset with an unknown name or a bad password changes nothing" with scena
       added =
         sam.post("/members", json.object().put("name", "bo").put("password", password).finish())
       expect refusal.status() == 400 and refusal.body == added.body
+
+      // That comes before an unknown name's 404 and a role's 403, but after an analyst's 403.
+      for name in ["nobody", "chief"] { expect reset(sam, name, password).body == refusal.body }
+      expect reset(ann, "sam", password).status() == 403
     }
 
     expect ann.get("/events").status() == 200 and try_log_in("ann", "ann password").status() == 200
