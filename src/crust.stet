@@ -1,5 +1,8 @@
 // How long the first wave takes through flat layers, each of which is faster than the one overhead.
 // Distances are along the ground from the epicentre.
+//
+// What a search calls for every station and grid point is `inline`, here and in earth, so that even
+// a development build locates the largest event within its second.
 
 pub type WaveSpeed = F64 where 0.1 <= it <= 20.0  // km/s
 pub type Depth = F64 where 0.0 <= it <= 800.0     // km
@@ -25,7 +28,7 @@ pub fn are_in_order(surface_speed_km_s: WaveSpeed, layers: [Layer]) -> Bool {
 pub type Phase = direct | head
 pub data Wave { seconds: F64, phase: Phase }
 
-pub fn Wave.ms(self) -> Int {
+pub inline fn Wave.ms(self) -> Int {
   (@seconds * 1000.0).round().to_int() else panic("a wave crosses the Earth in days at most")
 }
 
@@ -52,7 +55,7 @@ fn Ray.new(legs: [Leg], slowness_s_km: F64) -> Ray {
   Ray { slowness_s_km, delay_s }
 }
 
-fn Ray.seconds_to(self, km: F64) -> F64 { @delay_s + @slowness_s_km * km }
+inline fn Ray.seconds_to(self, km: F64) -> F64 { @delay_s + @slowness_s_km * km }
 
 data HeadWave { ray: Ray, critical_km: F64 }
 
@@ -92,7 +95,7 @@ pub fn Paths.new(surface_speed_km_s: WaveSpeed, layers: [Layer], depth_km: Depth
 // source's speed in km/s, which is 0.6 ms in the slowest rock and 0.01 ms in a real crust.
 const marks_per_root_km = 100.0
 
-fn mark_near(km: F64) -> Int {
+inline fn mark_near(km: F64) -> Int {
   (km.sqrt() * marks_per_root_km + 0.5).to_int() else panic("a distance is finite")
 }
 
@@ -110,7 +113,7 @@ fn Paths.direct_ray(self, mark: Int) -> Ray {
 }
 
 // The direct wave wins a tie.
-fn Paths.earliest(self, direct: Ray, km: F64) -> Wave {
+inline fn Paths.earliest(self, direct: Ray, km: F64) -> Wave {
   var first = Wave { seconds: direct.seconds_to(km), phase: :direct }
   for head in @heads {
     seconds = head.ray.seconds_to(km)
@@ -129,7 +132,7 @@ pub fn Fan.new(paths: Paths, out_to_km: F64) -> Fan {
   Fan { paths, rays: List.filled_by(mark_near(out_to_km) + 1, mark => paths.direct_ray(mark)) }
 }
 
-pub fn Fan.first_wave(self, km: F64) -> Wave {
+pub inline fn Fan.first_wave(self, km: F64) -> Wave {
   mark = mark_near(km)
   @paths.earliest(@rays.get(mark) else @paths.direct_ray(mark), km)
 }

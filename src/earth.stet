@@ -24,9 +24,9 @@ fn Vector.times(self, factor: F64) -> Vector {
   Vector { x: @x * factor, y: @y * factor, z: @z * factor }
 }
 
-fn Vector.dot(self, other: Vector) -> F64 { @x * other.x + @y * other.y + @z * other.z }
+inline fn Vector.dot(self, other: Vector) -> F64 { @x * other.x + @y * other.y + @z * other.z }
 
-fn Vector.cross(self, other: Vector) -> Vector {
+inline fn Vector.cross(self, other: Vector) -> Vector {
   Vector {
     x: @y * other.z - @z * other.y,
     y: @z * other.x - @x * other.z,
@@ -34,13 +34,13 @@ fn Vector.cross(self, other: Vector) -> Vector {
   }
 }
 
-fn Vector.length(self) -> F64 { @dot(self).sqrt() }
+inline fn Vector.length(self) -> F64 { @dot(self).sqrt() }
 
 // The length of the straight line between two points, which goes through the rock.
 pub fn Vector.km_to(self, other: Vector) -> F64 { @plus(other.times(-1.0)).length() }
 
 // The distance along the surface, between the places above two points.
-pub fn Vector.ground_km_to(self, other: Vector) -> F64 {
+pub inline fn Vector.ground_km_to(self, other: Vector) -> F64 {
   radius_km * @cross(other).length().atan2(@dot(other))
 }
 

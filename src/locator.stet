@@ -51,7 +51,7 @@ fn Setup.first_wave(self, source: Vector, station: Vector) -> Wave {
   @paths().first_wave(source.ground_km_to(station))
 }
 
-fn Setup.straight_wave(self, source: Vector, station: Vector) -> Wave {
+inline fn Setup.straight_wave(self, source: Vector, station: Vector) -> Wave {
   Wave { seconds: source.km_to(station) / @wave_speed_km_s, phase: :direct }
 }
 

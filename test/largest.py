@@ -1,6 +1,7 @@
 #!/usr/bin/env python3
 """Works the largest allowed event through the built server: 200 stations on the widest grid, read
-by four analysts at once, with some wrong readings. Then kills the server, and reads it back."""
+by four analysts at once, with some wrong readings. Then revises it to have the costliest layers,
+kills the server, and reads it back."""
 import json, math, os, random, subprocess, time, urllib.request
 from concurrent.futures import ThreadPoolExecutor
 from datetime import datetime, timedelta, timezone
@@ -66,6 +67,21 @@ def work(event, token):
     return waits
 
 
+def timed(*request):
+    began = time.monotonic()
+    return call(*request), time.monotonic() - began
+
+
+def revise_and_answer(event, chief, token, changes):
+    """The tolerance is so tight that there's always a second look to give."""
+    report, revising = timed("PATCH", event, chief, {**changes, "tolerance_s": 0.001})
+    code = call("POST", f"{event}/claim", token)["station"]
+    body = {"arrival": arrivals[code].isoformat()}
+    _, answering = timed("POST", f"{event}/stations/{code}/arrival", token, body)
+    print(f"at {report['depth_km']} km, revising took {revising:.2f} s and answering {answering:.2f} s")
+    assert max(revising, answering) < 1 and report["location"]["station_count"] == 200
+
+
 server = start()
 try:
     chief = log_in("chief")
@@ -94,6 +110,17 @@ try:
         analysts = [look["analyst"] for look in station["looks"]]
         assert station["status"] == "read" and len(set(analysts)) == len(analysts), station
         assert len(analysts) == 2 or station["code"] not in misread, station
+
+    # A shallow source has the most head waves, and a deep one the most bends. From the far side of
+    # the Earth, the most rays are traced.
+    layers = [{"top_km": 5 * i, "speed_km_s": SPEED + i / 4} for i in range(1, 9)]
+    far_side = {"rough_latitude": -47, "rough_longitude": 110, "grid_spacing_km": 10}
+    for changes in [{"layers": layers, "depth_km": 0}, {"depth_km": 22}, {"depth_km": 800, **far_side}]:
+        revise_and_answer(event, chief, tokens[0], changes)
+
+    del entered["stations"]
+    report = call("PATCH", event, chief, {**entered, "layers": [], "grid_spacing_km": 1})
+    assert report["location"] == location == report["revisions"][0]["location"], report["location"]
 
     server.kill()
     server.wait()
