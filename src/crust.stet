@@ -114,6 +114,19 @@ fn Paths.direct_ray(self, mark: Int) -> Ray {
 
 // The direct wave wins a tie.
 inline fn Paths.earliest(self, direct: Ray, km: F64) -> Wave {
+  // It's a wave that really gets there.
+  claim match result.phase {
+    :direct => identical(result.seconds, direct.seconds_to(km))
+    :head => result.seconds < direct.seconds_to(km) and any head in @heads {
+      km >= head.critical_km and identical(result.seconds, head.ray.seconds_to(km))
+    }
+  }
+
+  // No head wave gets there sooner.
+  claim every head in @heads {
+    not (km >= head.critical_km and head.ray.seconds_to(km) < result.seconds)
+  }
+
   var first = Wave { seconds: direct.seconds_to(km), phase: :direct }
   for head in @heads {
     seconds = head.ray.seconds_to(km)
@@ -127,12 +140,15 @@ pub fn Paths.first_wave(self, km: F64) -> Wave { @earliest(@direct_ray(mark_near
 
 // Paths whose direct rays have been traced ahead of time, for a search that needs many waves.
 pub type Fan { pub readonly paths: Paths, rays: List<Ray> }
+  claim every mark, ray in @rays { identical(ray, @paths.direct_ray(mark)) }
 
 pub fn Fan.new(paths: Paths, out_to_km: F64) -> Fan {
   Fan { paths, rays: List.filled_by(mark_near(out_to_km) + 1, mark => paths.direct_ray(mark)) }
 }
 
 pub inline fn Fan.first_wave(self, km: F64) -> Wave {
+  claim identical(result, @paths.first_wave(km))
+
   mark = mark_near(km)
   @paths.earliest(@rays.get(mark) else @paths.direct_ray(mark), km)
 }

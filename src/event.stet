@@ -47,6 +47,14 @@ pub proof fn up_to_date_is_best(event: Event) {
   }
 }
 
+// So it doesn't matter whether an event was entered with its settings, or revised to have them.
+pub proof fn past_settings_leave_no_trace(one: Event, other: Event, station: Station) {
+  require one.is_up_to_date() and other.is_up_to_date()
+  require identical(one.setup, other.setup) and identical(one.readings(), other.readings())
+  claim one.location == other.location
+  claim one.residual_ms(station) == other.residual_ms(station)
+}
+
 fn has_distinct_codes(stations: [Station]) -> Bool {
   every i in 0..stations.size {
     every j in 0..i { stations[i].code != stations[j].code }
@@ -130,6 +138,17 @@ pub type BadLayers {}
 
 // Changes the settings, notes what they were, and locates the event afresh.
 pub fn Event.revise(edit self, changes: Changes, by: Str, at: Moment) {
+  claim fails == (changes.applied_to((old self).setup) is none)
+  claim if fails { identical(self, old self) }
+  claim if succeeds {
+    @name == (changes.name else old @name)
+      and @tolerance == (changes.tolerance_s else old @tolerance)
+      and changes.applied_to(old @setup) == some(@setup)
+  }
+
+  claim identical(@stations, old @stations)
+  claim if (old self).is_up_to_date() { @is_up_to_date() }
+
   var revised = Event {
     ..self,
     name: changes.name else @name,

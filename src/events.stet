@@ -101,6 +101,17 @@ fn revise(caller: Staff<Text>, request: Request, id: Str, changes: Changes) -> R
 }
 
 pub fn save_revision(edit state: State, id: Str, changes: Changes, by: Str, now: Moment) {
+  // Any stored event can be revised, so long as its layers end up in order.
+  claim succeeds
+    == ((old state).events.row(id) is some(before) and changes.applied_to(before.setup) is not none)
+
+  // No claim, answer or other event is touched.
+  claim identical(state.claims, (old state).claims)
+  claim state.events.differs_only_at((old state).events, id)
+  claim if (old state).events.row(id) is some(before) {
+    state.events.row(id) is some(after) and identical(after.stations, before.stations)
+  }
+
   var found = error.found(state.events.get(id))
   found.revise(changes, by, now) catch BadLayers(_) { fail bad_layers() }
   state.events.put(id, found)

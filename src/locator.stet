@@ -77,6 +77,10 @@ pub fn Setup.residual_ms(self, location: Location, reading: Reading) -> Int {
 
 // A search's inputs, with the trigonometry done, and the rays traced if there are layers.
 type Search { setup: Setup, compass: Compass, arrivals: List<(Vector, Int)>, fan: Fan? }
+  claim match @fan {
+    some(fan) => not @setup.layers.is_empty() and identical(fan.paths, @setup.paths())
+    none => @setup.layers.is_empty()
+  }
 
 fn Search.new(setup: Setup, readings: [Reading]) -> Search {
   arrivals = readings.map(reading => (reading.position.vector(), Int(reading.arrival.ms())))
@@ -96,6 +100,9 @@ fn reach_km(setup: Setup, readings: [Reading]) -> F64 {
 
 // The origin time that each reading gives, if the wave set out from this source.
 fn Search.origins(self, source: Vector) -> List<Int> {
+  // The search uses the same times as the residuals do.
+  claim result == @arrivals.map(((station, ms)) => ms - @setup.travel_ms(source, station))
+
   fan = @fan
     else return @arrivals.map(((station, ms)) => ms - @setup.straight_wave(source, station).ms())
 
@@ -185,7 +192,16 @@ pub fn locate(setup: Setup, readings: [Reading]) -> Location? {
   if readings.size < min_stations { return none }
   search = Search(setup, readings)
   point = search.best_point()
-  Location { point, origin_time: Moment.from_ms(search.fit(point).origin_ms) }
+  location = Location { point, origin_time: Moment.from_ms(search.fit(point).origin_ms) }
+  prove every at, reading in readings {
+    (station, ms) = search.arrivals[at]
+    setup.residual_ms(location, reading)
+      == ms
+        - setup.travel_ms(setup.source(search.compass, point), station)
+        - search.fit(point).origin_ms
+  }
+
+  location
 }
 
 // The location is on the grid, with the origin time that was fitted for its point. No other point

@@ -46,6 +46,15 @@ pub fn Changes.applied_to(self, setup: Setup) -> Setup? {
 
 // The earlier values of just the settings that differ.
 pub fn replaced(earlier: Event, later: Event) -> Changes {
+  claim (result == Changes {})
+    == ((earlier.name, earlier.setup, earlier.tolerance)
+      == (later.name, later.setup, later.tolerance))
+
+  // Nothing is lost, since sending them back would restore the earlier settings.
+  claim result.applied_to(later.setup) == some(earlier.setup)
+    and (result.name else later.name) == earlier.name
+    and (result.tolerance_s else later.tolerance) == earlier.tolerance
+
   (was, now) = (earlier.setup, later.setup)
   Changes {
     name: if_replaced(earlier.name, later.name),

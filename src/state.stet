@@ -67,22 +67,6 @@ pub State is saved_state.Stored {
       tx.keeps_rule("an event and its answers are never removed or rewritten", history_intact)
     proved require kept_history_intact
 
-    revised_openly = events.all_changes(before.events, (_, was, now) => {
-      later = now else return true
-      earlier = was else return later.revisions.is_empty()
-      replaced = revision.replaced(earlier, later)
-      if replaced == Changes {} { return later.revisions == earlier.revisions }
-      location = report.report_location(earlier)
-      noted = Revision { by: tx.user_id, at: tx.now, was: replaced, location }
-      tx.role >= Role.seismologist.rank and later.revisions == earlier.revisions + [noted]
-    })
-
-    kept_revised_openly = tx.keeps_rule(
-      "only a seismologist revises an event, and each revision is kept",
-      revised_openly,
-    )
-    proved require kept_revised_openly
-
     answered_by_holder = events.all_changes(before.events, (id, was, now) => {
       later = now else return true
       every at, station in later.stations {
@@ -114,6 +98,24 @@ pub State is saved_state.Stored {
 
     kept_fresh_eyes = tx.keeps_rule("nobody claims a station that they've already read", fresh_eyes)
     proved require kept_fresh_eyes
+
+    // This comes last, since what it says about locations gets in the way of the other rules'
+    // proofs.
+    revised_openly = events.all_changes(before.events, (_, was, now) => {
+      later = now else return true
+      earlier = was else return later.revisions.is_empty()
+      replaced = revision.replaced(earlier, later)
+      if replaced == Changes {} { return later.revisions == earlier.revisions }
+      location = report.report_location(earlier)
+      noted = Revision { by: tx.user_id, at: tx.now, was: replaced, location }
+      tx.role >= Role.seismologist.rank and later.revisions == earlier.revisions + [noted]
+    })
+
+    kept_revised_openly = tx.keeps_rule(
+      "only a seismologist revises an event, and each revision is kept",
+      revised_openly,
+    )
+    proved require kept_revised_openly
 
     // What follows would be too slow to test at each write, so it's only proved.
     if not tx.skips_proof {
