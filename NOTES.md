@@ -42,12 +42,14 @@ None.
 - A location from just four readings isn't marked as unchecked.
 - A station's code is up to 32 capitals, digits, dots and dashes.
 - A source that's exactly on a boundary is in the layer above, so it sends a head wave along that boundary.
-- A station's `travel_time_s` and `phase` are from the location, or from the rough position while there's none, at the event's depth. An exact tie between two waves is `direct`.
+- A station's `travel_time_s` and `phase` are from the location, or from the rough position while there's none, at the event's depth. An exact tie between two waves is `direct`. So may be a head wave's lead of up to 0.01 ms, or 0.6 ms in the slowest rock that's allowed.
 - An event can't be removed, and its stations can't be changed. To correct those, enter it again.
 - A seismologist or an admin may revise any event's other fields, whoever entered it, and even if it has two codes at one site.
 - A revision relocates the event at once, so a reading may start or stop waiting for a second look. One that was given still wins, and there's still no third.
 - Claims keep their expiry through a revision, and their answers are accepted even if they're no longer wanted.
-- A refused revision changes nothing. One that changes no value gets 200, and isn't listed in `revisions`.
+- A refused revision changes nothing. An analyst always gets 403. For anyone else, the 400 for a field that's wrong by itself comes before an unknown event's 404.
+- A revision that changes no value gets 200, and isn't listed in `revisions`.
+- An event may have any number of revisions, and its report lists them all.
 - A revision's `location` stays as it was reported just before, whatever is read or revised later.
 - Seismologists and admins may pick too. They're trusted to give each person one account, and not to log in with a password that they've set for someone else.
 - A password reset ends the member's sessions and their old password. The account keeps its role, its looks and any claim, and a disabled one stays disabled.

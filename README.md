@@ -5,7 +5,7 @@ A seismologist enters an event. Analysts claim its stations one at a time, wides
 first, and give each an arrival time or report it unreadable. From the fourth reading on, every answer
 relocates the event on a grid, and readings that fit badly go to another analyst for a second look. So does
 an "unreadable", while the event is *short*: its readings and its stations that have no look yet number
-fewer than four.
+fewer than four. A seismologist can revise an event's settings later, and its readings are kept.
 
 ## Running it
 
@@ -44,7 +44,8 @@ The first three replies have `"location":null`, and the last has:
 |-|-|-|
 | `POST /events` | seismologist | Enters an event (below) |
 | `GET /events?from=&limit=` | signed in | Lists events, newest first, each with its `location` and `looks_wanted`. Pass a page's `next` as `from` |
-| `GET /events/:id` | signed in | Adds each station's direction, residual, looks and `status`: `unread`, `claimed`, `read`, `needs_second_look`, `fits_badly` (after two looks) or `unreadable` |
+| `GET /events/:id` | signed in | Adds its settings and `revisions`, and each station's direction, `travel_time_s`, `phase`, residual, looks and `status`: `unread`, `claimed`, `read`, `needs_second_look`, `fits_badly` (after two looks) or `unreadable` |
+| `PATCH /events/:id` | seismologist | Revises any of the event's fields but `stations`, relocates it, and replies with its report |
 | `POST /events/:id/claim` | signed in | Claims the next station, or gives 204 if there's none for you |
 | `GET /claim`, `DELETE /claim` | signed in | Shows your claim, or gives the station back |
 | `POST /events/:id/stations/:code/arrival` | its holder | Takes an `arrival` in RFC 3339, and replies with the new location |
@@ -62,19 +63,32 @@ in it. Errors are JSON, with `error` and `message`.
 |-|-|-|
 | `stations` | 4 to 200, each with a different `code`, a `latitude` and a `longitude`, and no two less than 10 metres apart | |
 | `rough_latitude`, `rough_longitude` | Degrees north and east | |
-| `wave_speed_km_s` | 0.1 to 20 | |
+| `wave_speed_km_s` | 0.1 to 20. It holds down to the first layer | |
+| `layers` | Up to 8, as in `[{"top_km": 36, "speed_km_s": 8.2}]`. Each is deeper and faster than what's overhead, with a top over 0 and up to 800, and a speed up to 20 | `[]` |
 | `depth_km` | 0 to 800, and it's held fixed | 10 |
 | `grid_spacing_km` | 0.01 to 10 | 1 |
 | `grid_steps` | 1 to 100, to each side of the rough position | 100 |
 | `tolerance_s` | 0.001 to 3600. A larger residual gets a second look | 1 |
 | `name` | Up to 200 bytes | empty |
 
-The location is the grid point with the least mean absolute residual, which is `misfit_s`. Waves go in
-straight lines at one speed, through a spherical Earth, to stations at sea level. `gap_deg` is the widest
-angle without a reading. If `is_on_grid_edge` is true, a better fit may lie outside the grid.
+The location is the grid point with the least mean absolute residual, which is `misfit_s`. `gap_deg` is the
+widest angle without a reading. If `is_on_grid_edge` is true, a better fit may lie outside the grid.
+
+Stations are at sea level. Without layers, waves go in straight lines at one speed, through a spherical Earth.
+With them, the layers are flat, distance is measured along the ground, and the travel time is the earliest of:
+- the `direct` wave, which goes up from the source and bends at each boundary;
+- the `head` wave along the top of each layer below the source, at its critical distance or beyond.
+
+A revision keeps the fields that it leaves out, and replaces `layers` whole. A null gets 400, and so do settings
+that `POST /events` would refuse. Each of a report's `revisions`, oldest first, has `by`, `at`, `was` (the old values
+of the fields that changed) and `location` (as it was reported just before, or null).
 
 ## Limits
 
+- Flat layers suit distances up to several hundred kilometres. Farther stations are accepted, but their times ignore
+  the Earth's curve.
+- Depth is still held fixed, with or without layers. To try another, revise the event.
+- A build from before layers and revisions won't open data that uses them.
 - Stations that are less than 10 metres apart on the ground are one site, as a seismometer's channels are. An event
   that has two such stations gets 400, with a message that names them.
 - Events that were stored before that rule still open and work, and each of their codes counts as a station. So
@@ -94,6 +108,7 @@ Proved of the stored data, whichever route changes it:
   arrival, and nothing else.
 - The location is the best grid point for the readings as they stand. No point has a lower misfit, and none
   with the same misfit is nearer the rough position. The location's misfit is made of its readings' residuals.
+  That holds after a revision too, so two events with the same settings and readings have the same location and residuals.
 - A station has at most two looks, by different accounts. Nobody can claim a station that they've read.
 - A station is available to an analyst exactly when nobody has an unexpired claim on it for that event, and it's
   unread, or its only look is someone else's and either misses by more than the tolerance, or says "unreadable"
@@ -103,15 +118,22 @@ Proved of the stored data, whichever route changes it:
   A station in a covered direction, or in none, counts as being in no arc.
 - A station has one holder, and only they answer for it. Nobody else can end a claim before it expires.
   Claims are stored by analyst, so nobody can have two.
-- An event is never removed or edited, and an answer is never removed or rewritten. Only a seismologist or an
-  admin enters an event.
+- An event is never removed, its stations never change, and an answer is never removed or rewritten. Only a
+  seismologist or an admin enters an event.
+- Only they change its settings. Each change adds one revision, with who made it, when, old values that would undo it,
+  and the location as it was reported. Nothing else adds a revision, and none is ever removed or rewritten.
 
-Proved of the queue's functions, which today's routes call:
+Proved of the functions that today's routes call:
 - An analyst who holds nothing is given a station whenever one is available to them.
 - If an event has no location and nobody is at work on it, an analyst is turned away only if every "unreadable"
   that has had no second look is their own.
 - Claiming again doesn't extend a claim. An analyst whose claim has expired is offered a station afresh.
 - A holder's answer is accepted unless it's in the future, and is stored as it was given, at that station alone.
+- A revision of a stored event is accepted unless it would leave the layers out of order. It touches no answer, no
+  claim and no other event.
+- Through layers, the wave that's chosen is the earliest of the direct wave and those head waves whose critical
+  distance has been reached, and a tie is direct. Listing the waves, and working out their times and critical
+  distances, is only tested.
 
 Where the proofs stop:
 - An analyst is an account, so a person with two accounts counts as two analysts.
@@ -124,19 +146,24 @@ Where the proofs stop:
   claim is in the widest arc, isn't checked again as the server runs. So if a later version locates events
   differently, it has to relocate the stored ones.
 
-Checked on every write as well: the six named rules in src/state.stet, and that a station has one holder.
+Checked on every write as well: the seven named rules in src/state.stet, and that a station has one holder.
 
 Only tested:
 - The geometry and the median, against textbook formulas. Offers and `gap_deg` are also checked against
   stations that are put in known directions, or right above the quake, anywhere on Earth.
+- That times through layers are right. They're within 0.6 ms of a plain model's before they're rounded, in random
+  crusts, at any depth and out to the far side of the Earth.
 - That the 10 metres are measured rightly, anywhere on Earth, and that stations which are farther apart are accepted.
 - The order of stations within the widest arc, and the 30 minutes that a claim lasts. A plain model of the queue
   predicts every offer, on two events at once, with networks that are rings, one-sided, in lines or of just
-  four or five stations.
-- That the routes pass on what was sent: an event's settings, with their defaults and limits, and an arrival.
+  four or five stations, while the events are revised.
+- That the routes pass on what was sent: an event's settings, with their defaults and limits, the order of its layers,
+  each field of a revision, and an arrival. Also that `was` has no field that stayed the same.
 - The numbers and statuses in a report, the JSON, and the accounts. Password resets are tried for every pair of
   roles, and package.stet keeps a route from skipping the library's check that its caller's role is higher.
-- That acknowledged answers survive crashes, power cuts and full disks, and that simultaneous analysts don't collide.
-- The largest event, 200 stations on 201 by 201 points. An answer to it takes about 50 ms.
+- That acknowledged answers and revisions survive crashes, power cuts and full disks, and that simultaneous ones
+  and simultaneous claims don't collide.
+- The largest event, 200 stations on 201 by 201 points. An answer or a revision takes about 0.1 s without layers,
+  0.3 s with eight, and 0.5 s at the worst that was found.
 
 NOTES.md has the open questions and the smaller rules.
