@@ -42,7 +42,7 @@ None.
 - A location from just four readings isn't marked as unchecked.
 - A station's code is up to 32 capitals, digits, dots and dashes.
 - A source that's exactly on a boundary is in the layer above, so it sends a head wave along that boundary.
-- A station's `travel_time_s` and `phase` are from the location, or from the rough position while there's none, at the event's depth. An exact tie between two waves is `direct`. So may be a head wave's lead of up to 0.01 ms, or 0.6 ms in the slowest rock that's allowed.
+- A station's `travel_time_s` and `phase` are from the location, or from the rough position while there's none, at the event's depth. An exact tie between two waves is `direct`. A head wave that leads by less than 0.01 ms in a real crust, or 0.6 ms in the slowest rock that's allowed, may count as a tie.
 - An event can't be removed, and its stations can't be changed. To correct those, enter it again.
 - A seismologist or an admin may revise any event's other fields, whoever entered it, and even if it has two codes at one site.
 - A revision relocates the event at once, so a reading may start or stop waiting for a second look. One that was given still wins, and there's still no third.
