@@ -2,11 +2,11 @@
 
 ## Open questions about the spec
 
-None.
+- Should a late station be refused if it's less than 10 metres from one that the event has? The ticket that brought late stations doesn't list that refusal, but without it one site could count four times, against rule 1. So it gets 400, as it would from `POST /events`. That goes for events from before rule 1 too, though the pairs that they already have don't stop an addition.
 
 ## Rules that must always hold
 
-1. No location is reported from fewer than four stations. An event is entered only if its stations are all 10 metres or more apart, so its location rests on at least four different sites. Events that were stored before that rule are exempt.
+1. No location is reported from fewer than four stations. An event is entered only if its stations are all 10 metres or more apart, and a station is added only if it's that far from all the others, so a location rests on at least four different sites. Stations that were stored before that rule are exempt.
 2. Each station contributes at most one reading to an event.
 3. A second look goes to a different analyst, also after an "unreadable" or a password reset.
 4. Of the stations available to me, I'm offered one in the widest uncovered direction.
@@ -17,6 +17,8 @@ None.
 9. A travel time is that of the earliest wave that really reaches the station.
 10. A revised event has the same location and residuals as one that was entered with those settings and has the same readings.
 11. A revision never loses or changes an answer, a claim or an earlier revision.
+12. Adding a station never loses or changes an earlier station, an answer, a claim or a revision.
+13. An event with an added station has the same location and residuals as one that was entered with it, and has the same settings and readings.
 
 ## Other rules
 
@@ -43,10 +45,14 @@ None.
 - A station's code is up to 32 capitals, digits, dots and dashes.
 - A source that's exactly on a boundary is in the layer above, so it sends a head wave along that boundary.
 - A station's `travel_time_s` and `phase` are from the location, or from the rough position while there's none, at the event's depth. An exact tie between two waves is `direct`. A head wave that leads by less than 0.01 ms in a real crust, or 0.6 ms in the slowest rock that's allowed, may count as a tie.
-- An event can't be removed, and its stations can't be changed. To correct those, enter it again.
-- A seismologist or an admin may revise any event's other fields, whoever entered it, and even if it has two codes at one site.
+- An event can't be removed, and a station can't be moved, renamed or removed. To correct those, enter the event again.
+- A seismologist or an admin may add a station to any event, whoever entered it, and even if it wants no more looks or has two codes at one site.
+- An added station comes last and is unread, and from then on it's like any other. It counts toward whether the event is short, so an "unreadable" may stop waiting for a second look.
+- Adding a station doesn't move the location, and isn't listed in `revisions`.
+- A refused addition changes nothing. An analyst always gets 403. For anyone else, the 400 for a missing or bad field comes before an unknown event's 404. Then come the 400s for a 201st station, a code that the event has and a site that it has, in that order.
+- A seismologist or an admin may revise any event's fields but `stations`, whoever entered it, and even if it has two codes at one site.
 - A revision relocates the event at once, so a reading may start or stop waiting for a second look. One that was given still wins, and there's still no third.
-- Claims keep their expiry through a revision, and their answers are accepted even if they're no longer wanted.
+- Claims keep their expiry through a revision or an addition, and their answers are accepted even if they're no longer wanted.
 - A refused revision changes nothing. An analyst always gets 403. For anyone else, the 400 for a field that's wrong by itself comes before an unknown event's 404.
 - A revision that changes no value gets 200, and isn't listed in `revisions`.
 - An event may have any number of revisions, and its report lists them all.
