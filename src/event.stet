@@ -67,10 +67,11 @@ pub const site_metres = 10
 
 fn share_site(a: Position, b: Position) -> Bool { a.km_to(b) * 1000.0 < F64(site_metres) }
 
-// `State.rules` asks this of each new event. It can't be a claim on the type, since events that
-// were stored before that rule may break it, and they still have to open.
-pub fn Event.has_separate_sites(self) -> Bool {
-  every i in 0..@stations.size {
+// No station from position `first` on is at the site of an earlier one. `State.rules` asks this of
+// the stations that a change brings. It can't be a claim on the type, since events that were stored
+// before that rule may break it, and they still have to open.
+pub fn Event.has_separate_sites(self, first: Size = 0) -> Bool {
+  every i in first..@stations.size {
     every j in 0..i { not share_site(@stations[j].position, @stations[i].position) }
   }
 }
@@ -121,6 +122,19 @@ pub fn Event.readings(self) -> List<Reading> { readings_of(@stations) }
 
 pub fn Event.find_station(self, code: Str) -> Int? {
   @stations.find_where(station => station.code == code)
+}
+
+pub type BadAddition = full | code_taken | site_taken(Code)
+
+// The station has no reading yet, so the location stands, and there's nothing to search.
+pub fn Event.add_station(edit self, code: Code, position: Position) {
+  if @stations.size >= max_stations { fail BadAddition.full }
+  if @find_station(code) is not none { fail BadAddition.code_taken }
+  if @stations.first_where(it => share_site(it.position, position)) is some(earlier) {
+    fail BadAddition.site_taken(earlier.code)
+  }
+
+  @stations.push(Station(code, position))
 }
 
 // Adds a look at the station in position `at`, and locates the event afresh.

@@ -226,3 +226,32 @@ test "a second look waits its turn behind a station in a wider gap" {
   expect event.next_code(["S"], "bo") == "SW"
   expect event.next_code(["S", "SW"], "bo") == "N"
 }
+
+test "an event with a late station is the one that entering it would have given" {
+  (late, read_before) = (samples.stations[7], each(0..8))
+  var added = Event("Sample", samples.setup, 1, samples.stations[..7]), entered = new_event()
+  for at, station in samples.stations {
+    if at == read_before {
+      added.add_station(late.code, late.position)
+      expect added == entered
+    }
+
+    error = if station.code == "N" { 3s } else { 0s }
+    added.pick(station.code, error)
+    entered.pick(station.code, error)
+  }
+
+  expect added == entered
+}
+
+test "a late station needs a code and a site of its own, even in an older event that has twins" {
+  east = samples.stations[1].position
+  before = Event("", samples.setup, 1, samples.stations + [Station("E2", east)])
+  var event = copy before
+  expect event.add_station("N", samples.quake) fails :code_taken
+  expect event.add_station("E3", east) fails :site_taken("E")
+  expect event == before
+
+  event.add_station("X", samples.quake)
+  expect event.stations == before.stations + [Station("X", samples.quake)]
+}

@@ -50,12 +50,21 @@ pub State is saved_state.Stored {
       tx.keeps_rule("only a seismologist enters an event", entered_by_seismologist)
     proved require kept_entered_by_seismologist
 
-    sites_separate = events.all_changes(before.events, (_, was, now) => {
-      if was is none and now is some(entered) { entered.has_separate_sites() } else { true }
+    added_by_seismologist = events.all_changes(before.events, (_, was, now) => {
+      (earlier, later) = (was else return true, now else return true)
+      later.stations.size <= earlier.stations.size or tx.role >= Role.seismologist.rank
     })
 
-    kept_sites_separate =
-      tx.keeps_rule("a new event's stations are at different sites", sites_separate)
+    kept_added_by_seismologist =
+      tx.keeps_rule("only a seismologist adds a station", added_by_seismologist)
+    proved require kept_added_by_seismologist
+
+    sites_separate = events.all_changes(before.events, (_, was, now) => {
+      later = now else return true
+      later.has_separate_sites(first: was?.stations.size else 0)
+    })
+
+    kept_sites_separate = tx.keeps_rule("a new station is at a site of its own", sites_separate)
     proved require kept_sites_separate
 
     history_intact = events.all_changes(before.events, (_, was, now) => {
@@ -176,12 +185,13 @@ pub proof fn new_state_is_valid() {
   claim State {}.has_sound_claims()
 }
 
-// Stations stay as they are, but for added looks. The settings and revisions have their own rule.
+// Stations stay as they are and where they are in the list, but for added looks. Added stations,
+// the settings and revisions have their own rules.
 fn keeps_history(earlier: Event, later: Event) -> Bool {
   // A new field won't compile until it's listed here.
   Event { stations, name: _, setup: _, tolerance: _, location: _, revisions: _ } = earlier
 
-  later.stations.size == stations.size
+  later.stations.size >= stations.size
     and every at, station in stations { keeps_looks(station, later.stations[at]) }
 }
 

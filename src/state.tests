@@ -91,7 +91,7 @@ test "an event and its answers are never removed or rewritten" {
   })
 }
 
-test "an event can't be edited without a revision, nor its stations at all" {
+test "an event can't be edited without a revision, nor a station be moved, replaced or removed" {
   var before = State {}
   before.events.put("e", samples.new_event())
   (setup, stations) = (samples.setup, samples.stations)
@@ -104,7 +104,10 @@ test "an event can't be edited without a revision, nor its stations at all" {
     Event("Sample", setup, 2, stations),
     Event("Sample", Setup { ..setup, wave_speed_km_s: 5.0 }, 1, stations),
     Event("Sample", setup, 1, others),
+    Event("Sample", setup, 1, stations[..7]),
     Event("Sample", setup, 1, stations + [Station("X", first.position)]),
+    Event("Sample", setup, 1, [Station("X", samples.quake)] + stations),
+    Event("Sample", setup, 1, others + [first]),
     Event("Sample", setup, 1, [Station("X", first.position)] + others),
     Event("Sample", setup, 1, [Station(first.code, samples.quake)] + others),
   )
@@ -138,6 +141,38 @@ test "a revision is never removed, rewritten or made up" {
   expect not may_replace(revised_to([4.0, 5.0]), revised_to([3.0, 5.0, 6.0]))
   expect not may_replace(revised_to([]), revised_to([5.0, 10.0]))
   expect not is_allowed(State {}, "sam", :admin, state => state.events.put("e", revised_to([5.0])))
+}
+
+// An event that's entered with these stations after the sample's.
+fn followed_by(stations: [Station]) -> Event {
+  Event("Sample", samples.setup, 1, samples.stations + stations)
+}
+
+const late = Station("X", samples.quake)
+
+test "only a seismologist adds a station" {
+  role = each(Role.all)
+  expect may_replace(followed_by([]), followed_by([late]), role) == (role != :analyst)
+}
+
+test "an added station is at a site of its own, even if an older event's others aren't" {
+  twin = Station("N2", samples.stations[3].position)
+  expect not may_replace(followed_by([]), followed_by([twin]))
+  expect not may_replace(followed_by([]), followed_by([late, Station("Y", late.position)]))
+  expect may_replace(followed_by([twin]), followed_by([twin, late]))
+  expect not may_replace(followed_by([twin]), followed_by([twin, Station("N3", twin.position)]))
+}
+
+test "a station isn't added with an answer, or at the cost of an answer or a revision" {
+  look = Look { analyst: "sam", answer: :unreadable, answered_at: Moment.epoch() }
+  var answered = followed_by([late])
+  answered.record(8, look)
+  expect not may_replace(followed_by([]), answered)
+
+  var earlier = followed_by([])
+  earlier.record(0, look)
+  expect not may_replace(earlier, followed_by([late]))
+  expect not may_replace(revised_to([5.0, 10.0]), followed_by([late]))
 }
 
 test "nobody claims a station that they've already read" {
