@@ -1,11 +1,13 @@
-// The routes for entering events, revising them and reading them.
+// The routes for entering events, revising them, adding stations to them and reading them.
 import error
 import json { Json }
 import server/http { Created, Request, Response, SignedIn, Staff }
 import server/verbs { Verbs }
 import ./crust { Depth, Layers, WaveSpeed }
 import ./earth { Latitude, Longitude, Position }
-import ./event { BadLayers, BadStations, Event, Name, Tolerance, max_stations, site_metres }
+import ./event {
+  BadAddition, BadLayers, BadStations, Event, Name, Tolerance, max_stations, site_metres,
+}
 import ./locator { GridSpacing, GridSteps, Setup, min_stations }
 import ./queue
 import ./report { EventReport, EventSummary }
@@ -17,12 +19,13 @@ pub fn add_routes(edit router: http.Router<Text>) {
   router.write("POST /events", create)
   router.read("GET /events", list)
   router.read("GET /events/:id", show)
+  router.write("POST /events/:id/stations", add_station)
 
   // A revision searches the grid, as an answer does.
   router.with(http.Options { cpu: 1s }, group => group.write("PATCH /events/:id", revise))
 }
 
-data NewStation { code: Code, latitude: Latitude, longitude: Longitude }
+data NewStation is Json { code: Code, latitude: Latitude, longitude: Longitude }
 
 data NewEvent is Json {
   name: Name = "",
@@ -61,13 +64,16 @@ fn NewEvent.to_event(self) -> Event {
   }
 
   if entered.find_shared_site() is some((one, other)) {
-    // A Code is short and has no odd characters, so it's safe in a reply and in the log.
-    reason =
-      error.any_text("the stations {one} and {other} are less than {site_metres} metres apart")
-    fail error.with_field(error.bad_request(reason), "stations")
+    fail error.with_field(shared_site(one, other), "stations")
   }
 
   entered
+}
+
+// A Code is short and has no odd characters, so it's safe in a reply and in the log.
+fn shared_site(one: Code, other: Code) -> error.Error {
+  reason = error.any_text("the stations {one} and {other} are less than {site_metres} metres apart")
+  error.bad_request(reason)
 }
 
 fn bad_layers() -> error.Error {
@@ -114,6 +120,32 @@ pub fn save_revision(edit state: State, id: Str, changes: Changes, by: Str, now:
 
   var found = error.found(state.events.get(id))
   found.revise(changes, by, now) catch BadLayers(_) { fail bad_layers() }
+  state.events.put(id, found)
+}
+
+fn add_station(caller: Staff<Text>, request: Request, id: Str, new: NewStation) -> Response {
+  database.write(request, caller, (state, tx) => {
+    position = Position { latitude: new.latitude, longitude: new.longitude }
+    save_station(edit state, id, new.code, position)
+    extended = error.found(state.events.get(id))
+    claimed = queue.claimed_stations(state, id, tx.now)
+    Created(report.report_event(id, extended, claimed, tx.members)).respond()
+  })
+}
+
+pub fn save_station(edit state: State, id: Str, code: Code, position: Position) {
+  var found = error.found(state.events.get(id))
+  found.add_station(code, position) catch BadAddition(problem) {
+    fail match problem {
+      :full => explain(:too_many)
+      :code_taken => error.with_field(
+        error.bad_request("the event already has a station with this code"),
+        "code",
+      )
+      :site_taken(earlier) => shared_site(earlier, code)
+    }
+  }
+
   state.events.put(id, found)
 }
 
