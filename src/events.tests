@@ -1,4 +1,5 @@
 import ./earth { Azimuth }
+import ./samples
 
 type Slot = Int where 0 <= it < 6
 type Centimetres = Int where 0 <= it < 2000
@@ -34,5 +35,27 @@ test "anywhere on Earth and in the list, two stations are refused just if they'r
     expect sent.to_event() fails error.Error { status: 400, .. }
   } else {
     expect sent.to_event().has_separate_sites()
+  }
+}
+
+test "anywhere on Earth, a late station is refused just if it's within 10 metres of another" (
+  place: Position,
+  heading: Azimuth,
+  apart: Centimetres,
+  slot: Slot,
+) {
+  metres = (F64(apart) + 0.5) / 100.0
+  var stations =
+    List.filled_by(5, at => Station("S{at}", place.moved(heading, 1000.0 * F64(at + 1))))
+  stations.insert(slot, Station("A", place))
+  var state = State {}
+  state.events.put("e", Event("", samples.setup, 1, stations))
+
+  late = place.moved(heading, metres)
+  if metres < 10.0 {
+    expect save_station(edit state, "e", "B", late) fails error.Error { status: 400, .. }
+  } else {
+    save_station(edit state, "e", "B", late)
+    expect state.events.get("e")?.stations == stations + [Station("B", late)]
   }
 }

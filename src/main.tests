@@ -1258,6 +1258,58 @@ test "a 200th station can be added, and no more" with scenarios {
   })
 }
 
+test "of two additions that race for a code, a site or the last place, one gets it" with scenarios {
+  with_server(() => {
+    (count, rival) =
+      each((4, Station("X", late_y.position)), (4, Station("Y", late_x.position)), (199, late_y))
+
+    (people, stations) = ([hire("sam", :seismologist), log_in("chief")], [late_x, rival])
+    event = enter_stations(in_a_line(count))
+    replies = simulate(only: [], () => tasks.map_index(2, i => add(people[i], event, stations[i])))
+    expect replies[..].map(reply => reply.status()).sorted() == [201, 400]
+
+    shown = people[0].get(event)
+    expect shown.int_at("stations.size") == count + 1
+    expect replies.any(reply => reply.body == shown.body)
+  })
+}
+
+fn add_revise_or_pick(people: [TestClient], turn: Int, event: Str, code: Str) -> Reply {
+  match turn {
+    0 => add(people[turn], event, samples.stations[4])
+    else => revise_or_pick(people, turn, event, code)
+  }
+}
+
+test "whatever fails, an addition that races a revision and an answer loses nothing"
+    with scenarios {
+  with_server(() => {
+    (ann, sam, event) = (hire("ann"), hire("sam", :seismologist), enter_event(4))
+    for _ in 0..3 { _ = pick(ann, event, claim_next(ann, event)) }
+    code = claim_next(ann, event)
+    people = [sam, log_in("chief"), ann].map(it => it.with_header("idempotency-key", "k"))
+    replies =
+      simulate(() => tasks.map_index(3, turn => add_revise_or_pick(people, turn, event, code)))
+
+    kept = ann.get(event)
+    if replies[0].end is :status(201) { expect kept.text_at("stations.4.code") == "W" }
+    if replies[1].end is :status(200) { expect kept.int_at("depth_km") == 30 }
+    if replies[2].end is :status(200) { expect kept.int_at("location.station_count") == 4 }
+
+    for turn, status in [201, 200, 200] {
+      expect add_revise_or_pick(people, turn, event, code).status() == status
+    }
+
+    expect pick(ann, event, claim_next(ann, event)).int_at("looks_wanted") == 0
+    fields = [("grid_steps", "20"), ("depth_km", "30")]
+    entered = event_json_with(fields, samples.stations[..5])
+    twin = "/events/" + sam.post("/events", entered).text_at("id")
+    for _ in 0..5 { _ = pick(ann, twin, claim_next(ann, twin)) }
+    shown = ann.get(event)
+    expect outcome_in(shown) == outcome_in(ann.get(twin)) and shown.int_at("revisions.size") == 1
+  })
+}
+
 test "events are listed newest first, a page at a time" with scenarios {
   with_server(() => {
     (chief, older, newer) = (log_in("chief"), enter_event(), enter_event())

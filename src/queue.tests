@@ -1,6 +1,6 @@
 // Analysts claim, answer and wander off in any order, on two events at once, which are revised
-// under them. After each step, the queue is compared with a plain model that knows who holds what
-// and who has answered what.
+// and given late stations under them. After each step, the queue is compared with a plain model
+// that knows who holds what and who has answered what.
 import ./crust { Layer }
 import ./earth { Position }
 import ./event { Event, Seconds }
@@ -48,7 +48,7 @@ fn Settings.travel(self, epicentre: Position, station: Position) -> Duration {
 }
 
 // Stations are known by their position in the event, and both events use the same codes.
-type At = Int where 0 <= it < 8
+type At = Int where 0 <= it < 12
 
 fn code_of(at: At) -> Text { "S{at}" }
 
@@ -87,6 +87,19 @@ fn Network.positions(self) -> List<Position> {
 
   degrees.map(((latitude, longitude)) => Position { latitude, longitude })
 }
+
+// Where a late station is. No two are near, and each is at or far from any station of a network.
+table Site   | latitude: F64 | longitude: F64 {
+  south_east | 45.3          | -74.0  // The five have this one.
+  north_west | 46.7          | -75.9  // The one-sided network has this one.
+  north      | 46.4          | -75.0  // All the others have this one, and those in lines have it twice.
+  far_north  | 47.3          | -75.0
+  south_west | 45.1          | -76.2
+}
+
+// These come at drawn turns, and aren't steps, or a small network would never stay short for long.
+type Turn = Int where 0 <= it < 100
+data Addition { turn: Turn, id: EventId, site: Site }
 
 data Hold { analyst: Analyst, id: EventId, at: At, since: Moment }
 data Given { analyst: Analyst, at: At, answer: Answer }
@@ -239,6 +252,27 @@ fn revise(edit state: State, edit model: Model, id: EventId, settings: Settings)
   expect sheet.event.location == locator.locate(setup, sheet.readings())
 }
 
+fn add_station(edit state: State, edit model: Model, id: EventId, site: Site) {
+  edit sheet = model.sheets[Int(id)]
+  (code, earlier) = (code_of(sheet.positions.size), copy sheet.event)
+  position = Position { latitude: site.latitude, longitude: site.longitude }
+  if sheet.positions.has(position) {
+    expect events.save_station(edit state, id.name, code, position) fails error.Error {
+      status: 400,
+      ..,
+    }
+
+    return
+  }
+
+  events.save_station(edit state, id.name, code, position)
+  sheet.positions.push(position)
+  sheet.event = state.events.get(id.name) else panic("the event is there")
+  expect sheet.event.stations == earlier.stations + [Station(code, position)]
+  expect sheet.event.revisions == earlier.revisions
+  expect sheet.event.location == locator.locate(sheet.settings.setup(), sheet.readings())
+}
+
 fn take_step(edit state: State, edit model: Model, step: Step) {
   match step {
     :take_one(analyst, id) => take_one(edit state, edit model, analyst, id)
@@ -280,7 +314,7 @@ fn expect_agreement(state: State, model: Model) {
     expect summary.location?.station_count == if count >= 4 { count } else { none }
     expect summary.looks_wanted == sheet.everywhere().count(at => sheet.wants_look(at))
     expect claimed_stations(state, id.name, model.now).map(code => Text(code)).sorted()
-      == sheet.everywhere().filter(at => model.is_held(id, at)).map(at => code_of(at))
+      == sheet.everywhere().filter(at => model.is_held(id, at)).map(at => code_of(at)).sorted()
   }
 
   for analyst in Analyst.all {
@@ -289,11 +323,28 @@ fn expect_agreement(state: State, model: Model) {
   }
 }
 
-test "the queue agrees with a plain model" (networks: [Network; 2], steps: [Step; 100]) {
+fn compare_with_model(networks: [Network], steps: [Step], additions: [Addition]) {
   var state = State {}, model = Model { sheets: networks.map(network => Sheet(network)) }
   for id in EventId.all { state.events.insert(id.name, model.sheets[Int(id)].event) }
-  for step in steps {
+  for turn, step in steps {
+    for addition in additions.filter(it => it.turn == turn) {
+      add_station(edit state, edit model, addition.id, addition.site)
+      expect_agreement(state, model)
+    }
+
     take_step(edit state, edit model, step)
     expect_agreement(state, model)
   }
+}
+
+test "the queue agrees with a plain model" (networks: [Network; 2], steps: [Step; 100]) {
+  compare_with_model(networks, steps, [])
+}
+
+test "the queue agrees with that model while stations are added" (
+  networks: [Network; 2],
+  steps: [Step; 100],
+  additions: [Addition; 4],
+) {
+  compare_with_model(networks, steps, additions)
 }
