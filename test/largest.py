@@ -1,7 +1,7 @@
 #!/usr/bin/env python3
 """Works the largest allowed event through the built server: 200 stations on the widest grid, read
 by four analysts at once, with some wrong readings. Then revises it to have the costliest layers,
-kills the server, and reads it back."""
+adds the 200th station to another such event, kills the server, and reads both back."""
 import json, math, os, random, subprocess, time, urllib.request
 from concurrent.futures import ThreadPoolExecutor
 from datetime import datetime, timedelta, timezone
@@ -82,6 +82,16 @@ def revise_and_answer(event, chief, token, changes):
     assert max(revising, answering) < 1 and report["location"]["station_count"] == 200
 
 
+def add_last_station(chief, settings):
+    """Returns the report of an event that's entered one station short, and then given it."""
+    event = call("POST", "/events", chief, {**settings, "stations": stations[:-1]})["id"]
+    report, adding = timed("POST", f"/events/{event}/stations", chief, stations[-1])
+    print(f"adding the 200th station took {adding:.3f} s")
+    whole = call("POST", "/events", chief, {**settings, "stations": stations})
+    assert adding < 1 and report == {**whole, "id": event}
+    return report
+
+
 server = start()
 try:
     chief = log_in("chief")
@@ -122,10 +132,13 @@ try:
     report = call("PATCH", event, chief, {**entered, "layers": [], "grid_spacing_km": 1})
     assert report["location"] == location == report["revisions"][0]["location"], report["location"]
 
+    extended = add_last_station(chief, {**entered, "layers": layers, "depth_km": 800, **far_side})
+
     server.kill()
     server.wait()
     server = start()
     assert call("GET", event, chief) == report, "the event changed across a restart"
+    assert call("GET", "/events/" + extended["id"], chief) == extended, "the addition was lost"
 
     server.terminate()
     assert server.wait(10) == 0, "the server didn't stop cleanly"
