@@ -47,7 +47,8 @@ pub proof fn up_to_date_is_best(event: Event) {
   }
 }
 
-// So it doesn't matter whether an event was entered with its settings, or revised to have them.
+// So it doesn't matter whether an event was entered with its settings and stations, or got them
+// later.
 pub proof fn past_settings_leave_no_trace(one: Event, other: Event, station: Station) {
   require one.is_up_to_date() and other.is_up_to_date()
   require identical(one.setup, other.setup) and identical(one.readings(), other.readings())
@@ -126,8 +127,26 @@ pub fn Event.find_station(self, code: Str) -> Int? {
 
 pub type BadAddition = full | code_taken | site_taken(Code)
 
+pub spec fn Event.has_room_for(self, code: Code, position: Position) -> Bool {
+  @stations.size < 200 and every station in @stations {
+    station.code != code and not share_site(station.position, position)
+  }
+}
+
 // The station has no reading yet, so the location stands, and there's nothing to search.
 pub fn Event.add_station(edit self, code: Code, position: Position) {
+  claim succeeds == (old self).has_room_for(code, position)
+  claim if fails { identical(self, old self) }
+  claim if succeeds {
+    identical(@stations, old @stations + [Station(code, position)])
+  }
+
+  claim identical(@readings(), (old self).readings())
+  claim if (old self).is_up_to_date() { @is_up_to_date() }
+
+  // No site comes to count twice toward a location.
+  claim if (old self).has_separate_sites() { @has_separate_sites() }
+
   if @stations.size >= max_stations { fail BadAddition.full }
   if @find_station(code) is not none { fail BadAddition.code_taken }
   if @stations.first_where(it => share_site(it.position, position)) is some(earlier) {

@@ -134,6 +134,28 @@ fn add_station(caller: Staff<Text>, request: Request, id: Str, new: NewStation) 
 }
 
 pub fn save_station(edit state: State, id: Str, code: Code, position: Position) {
+  // Any stored event takes a station that it has room for, whatever its readings and claims.
+  claim succeeds
+    == ((old state).events.row(id) is some(before) and before.has_room_for(code, position))
+
+  // No claim or other event is touched, and a refusal changes nothing.
+  claim identical(state.claims, (old state).claims)
+  claim state.events.differs_only_at((old state).events, id)
+  claim if fails { identical(state.events, (old state).events) }
+
+  // The station comes last, as it was given and with no looks. The rest of the event is as it was.
+  claim if succeeds and (old state).events.row(id) is some(before) {
+    state.events.row(id) is some(after)
+      and after.stations.size == before.stations.size + 1
+      and identical(after.stations[..before.stations.size], before.stations[..])
+      and after.stations.last() is some(added)
+      and (added.code, added.position, added.looks.size) == (code, position, 0)
+      and (after.name, after.setup, after.tolerance)
+        == (before.name, before.setup, before.tolerance)
+      and after.location == before.location
+      and after.revisions == before.revisions
+  }
+
   var found = error.found(state.events.get(id))
   found.add_station(code, position) catch BadAddition(problem) {
     fail match problem {

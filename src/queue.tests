@@ -92,7 +92,7 @@ fn Network.positions(self) -> List<Position> {
 table Site   | latitude: F64 | longitude: F64 {
   south_east | 45.3          | -74.0  // The five have this one.
   north_west | 46.7          | -75.9  // The one-sided network has this one.
-  north      | 46.4          | -75.0  // All the others have this one, and those in lines have it twice.
+  north      | 46.4          | -75.0  // All the others have this one.
   far_north  | 47.3          | -75.0
   south_west | 45.1          | -76.2
 }
