@@ -5,7 +5,8 @@ A seismologist enters an event. Analysts claim its stations one at a time, wides
 first, and give each an arrival time or report it unreadable. From the fourth reading on, every answer
 relocates the event on a grid, and readings that fit badly go to another analyst for a second look. So does
 an "unreadable", while the event is *short*: its readings and its stations that have no look yet number
-fewer than four. A seismologist can revise an event's settings later, and its readings are kept.
+fewer than four. A seismologist can revise an event's settings later, or add a station whose record came late,
+and its readings are kept.
 
 ## Running it
 
@@ -46,6 +47,7 @@ The first three replies have `"location":null`, and the last has:
 | `GET /events?from=&limit=` | signed in | Lists events, newest first, each with its `location` and `looks_wanted`. Pass a page's `next` as `from` |
 | `GET /events/:id` | signed in | Adds its settings and `revisions`, and each station's direction, `travel_time_s`, `phase`, residual, looks and `status`: `unread`, `claimed`, `read`, `needs_second_look`, `fits_badly` (after two looks) or `unreadable` |
 | `PATCH /events/:id` | seismologist | Revises any of the event's fields but `stations`, relocates it, and replies with its report |
+| `POST /events/:id/stations` | seismologist | Adds one station, by its `code`, `latitude` and `longitude`, and replies with 201 and the event's report |
 | `POST /events/:id/claim` | signed in | Claims the next station, or gives 204 if there's none for you |
 | `GET /claim`, `DELETE /claim` | signed in | Shows your claim, or gives the station back |
 | `POST /events/:id/stations/:code/arrival` | its holder | Takes an `arrival` in RFC 3339, and replies with the new location |
@@ -83,6 +85,10 @@ A revision keeps the fields that it leaves out, and replaces `layers` whole. A n
 that `POST /events` would refuse. Each of a report's `revisions`, oldest first, has `by`, `at`, `was` (the old values
 of the fields that changed) and `location` (as it was reported just before, or null).
 
+An added station comes last and is `unread`, and from then on it's like any other. Adding it doesn't move the
+location, and isn't a revision. It gets 400 if the event has 200 stations, or one with that code, or one that's less
+than 10 metres away.
+
 ## Limits
 
 - Flat layers suit distances up to several hundred kilometres. Farther stations are accepted, but their times ignore
@@ -90,7 +96,9 @@ of the fields that changed) and `location` (as it was reported just before, or n
 - Depth is still held fixed, with or without layers. To try another, revise the event.
 - A build from before layers and revisions won't open data that uses them.
 - Stations that are less than 10 metres apart on the ground are one site, as a seismometer's channels are. An event
-  that has two such stations gets 400, with a message that names them.
+  that has two such stations gets 400, with a message that names them, and so does adding the second one later.
+- A station can't be moved or removed, even one that was added by mistake. Report it unreadable, or enter the
+  event again.
 - Events that were stored before that rule still open and work, and each of their codes counts as a station. So
   the location of such an event may rest on fewer than four sites.
 - Four readings are too few to show which one is wrong, so such a location can be far out and still fit well.
@@ -102,13 +110,14 @@ of the fields that changed) and `location` (as it was reported just before, or n
 
 Proved of the stored data, whichever route changes it:
 - An event has a location exactly when four or more stations contribute a reading, and so does its report.
-- No event is entered with two stations less than 10 metres apart, and stations never move. So a location rests on
-  at least four different sites, unless its event was stored before that rule.
+- No station is entered or added less than 10 metres from another of its event, and stations never move. So a
+  location rests on at least four different sites, unless its event was stored before that rule.
 - No code is listed twice in an event. The readings have each station's latest look once, if that gave an
   arrival, and nothing else.
 - The location is the best grid point for the readings as they stand. No point has a lower misfit, and none
   with the same misfit is nearer the rough position. The location's misfit is made of its readings' residuals.
-  That holds after a revision too, so two events with the same settings and readings have the same location and residuals.
+  That holds after a revision or an added station too, so two events with the same settings, and the same readings in
+  the same order, have the same location and residuals.
 - A station has at most two looks, by different accounts. Nobody can claim a station that they've read.
 - A station is available to an analyst exactly when nobody has an unexpired claim on it for that event, and it's
   unread, or its only look is someone else's and either misses by more than the tolerance, or says "unreadable"
@@ -118,8 +127,8 @@ Proved of the stored data, whichever route changes it:
   A station in a covered direction, or in none, counts as being in no arc.
 - A station has one holder, and only they answer for it. Nobody else can end a claim before it expires.
   Claims are stored by analyst, so nobody can have two.
-- An event is never removed, its stations never change, and an answer is never removed or rewritten. Only a
-  seismologist or an admin enters an event.
+- An event is never removed. A station is never removed, and keeps its code, its position and its place in the list.
+  An answer is never removed or rewritten. Only a seismologist or an admin enters an event or adds a station.
 - Only they change its settings. Each change adds one revision, with who made it, when, old values that would undo it,
   and the location as it was reported. Nothing else adds a revision, and none is ever removed or rewritten.
 
@@ -131,6 +140,9 @@ Proved of the functions that today's routes call:
 - A holder's answer is accepted unless it's in the future, and is stored as it was given, at that station alone.
 - A revision of a stored event is accepted unless it would leave the layers out of order. It touches no answer, no
   claim and no other event.
+- A stored event takes a late station unless it has 200, or one with that code or at that site. The station comes last,
+  with no looks. The earlier stations and their answers, the settings, the location, the revisions, all claims and
+  every other event stay as they were. A refusal changes nothing.
 - Through layers, the wave that's chosen is the earliest of the direct wave and those head waves whose critical
   distance has been reached, and a tie is direct. Listing the waves, and working out their times and critical
   distances, is only tested.
@@ -146,7 +158,7 @@ Where the proofs stop:
   claim is in the widest arc, isn't checked again as the server runs. So if a later version locates events
   differently, it has to relocate the stored ones.
 
-Checked on every write as well: the seven named rules in src/state.stet, and that a station has one holder.
+Checked on every write as well: the eight named rules in src/state.stet, and that a station has one holder.
 
 Only tested:
 - The geometry and the median, against textbook formulas. Offers and `gap_deg` are also checked against
@@ -156,14 +168,15 @@ Only tested:
 - That the 10 metres are measured rightly, anywhere on Earth, and that stations which are farther apart are accepted.
 - The order of stations within the widest arc, and the 30 minutes that a claim lasts. A plain model of the queue
   predicts every offer, on two events at once, with networks that are rings, one-sided, in lines or of just
-  four or five stations, while the events are revised.
+  four or five stations, while the events are revised and given late stations.
 - That the routes pass on what was sent: an event's settings, with their defaults and limits, the order of its layers,
-  each field of a revision, and an arrival. Also that `was` has no field that stayed the same.
+  each field of a revision, a late station and an arrival.
+  Also that `was` has no field that stayed the same.
 - The numbers and statuses in a report, the JSON, and the accounts. Password resets are tried for every pair of
   roles, and package.stet keeps a route from skipping the library's check that its caller's role is higher.
-- That acknowledged answers and revisions survive crashes, power cuts and full disks, and that simultaneous ones
-  and simultaneous claims don't collide.
+- That acknowledged answers, revisions and additions survive crashes, power cuts and full disks, and that simultaneous
+  ones and simultaneous claims don't collide.
 - The largest event, 200 stations on 201 by 201 points. An answer or a revision takes about 0.1 s without layers,
-  0.3 s with eight, and 0.5 s at the worst that was found.
+  0.3 s with eight, and 0.5 s at the worst that was found. Adding a station searches nothing, and takes under 0.02 s.
 
 NOTES.md has the open questions and the smaller rules.
