@@ -112,34 +112,36 @@ Proved of the stored data, whichever route changes it:
 - An event has a location exactly when four or more stations contribute a reading, and so does its report.
 - No station is entered or added less than 10 metres from another of its event, and stations never move. So a
   location rests on at least four different sites, unless its event was stored before that rule.
-- No code is listed twice in an event. The readings have each station's latest look once, if that gave an
-  arrival, and nothing else.
-- The location is the best grid point for the readings as they stand. No point has a lower misfit, and none
-  with the same misfit is nearer the rough position. The location's misfit is made of its readings' residuals.
-  That holds after a revision or an added station too, so two events with the same settings, and the same readings in
-  the same order, have the same location and residuals.
-- A station has at most two looks, by different accounts. Nobody can claim a station that they've read.
-- A station is available to an analyst exactly when nobody has an unexpired claim on it for that event, and it's
-  unread, or its only look is someone else's and either misses by more than the tolerance, or says "unreadable"
-  while the event is short.
-- A station covers its direction exactly when it has such a claim, or a reading that isn't waiting for a second look.
-- Whoever comes to hold a station gets an available one, and no available one is in a wider uncovered arc.
+- No code is listed twice in an event. A station contributes one reading if its latest look gave an arrival, and
+  otherwise none. (A *look* is one analyst's answer for it.)
+- The location is the best grid point for the readings as they stand, after a revision or an added station too.
+  No point has a lower misfit, and none with the same misfit is nearer the rough position.
+- Two events with the same settings, and the same readings in the same order, have the same location and residuals.
+- A station has at most two looks, by different accounts. Nobody can claim a station that they've answered for.
+- A station waits for a second look exactly when it has had one look, which either misses by more than the
+  tolerance, or says "unreadable" while the event is short.
+- A station is *available* to an analyst exactly when it has no unexpired claim in that event, and is either unread
+  or waiting for a second look after someone else's first.
+- A station *covers* its direction exactly when it has an unexpired claim, or a reading that isn't waiting for a
+  second look.
+- An analyst who takes a station gets an available one, and no available one is in a wider uncovered arc.
   A station in a covered direction, or in none, counts as being in no arc.
-- A station has one holder, and only they answer for it. Nobody else can end a claim before it expires.
-  Claims are stored by analyst, so nobody can have two.
+- A station has at most one holder, and only they answer for it. Nobody else can end a claim before it expires.
+  Nobody holds two stations.
 - An event is never removed. A station is never removed, and keeps its code, its position and its place in the list.
-  An answer is never removed or rewritten. Only a seismologist or an admin enters an event or adds a station.
-- Only they change its settings. Each change adds one revision, with who made it, when, old values that would undo it,
-  and the location as it was reported. Nothing else adds a revision, and none is ever removed or rewritten.
+  An answer is never removed or rewritten.
+- Only a seismologist or an admin enters an event, adds a station or changes an event's settings.
+- Each change of settings adds one revision, with who made it, when, old values that would undo it, and the location
+  as it was reported. Nothing else adds a revision, and none is ever removed or rewritten.
 
 Proved of the functions that today's routes call:
 - An analyst who holds nothing is given a station whenever one is available to them.
-- If an event has no location and nobody is at work on it, an analyst is turned away only if every "unreadable"
-  that has had no second look is their own.
+- Say that an event has no location, nobody is at work on it, and a station's only look is one analyst's "unreadable".
+  Then any other analyst who holds nothing is given a station.
 - Claiming again doesn't extend a claim. An analyst whose claim has expired is offered a station afresh.
-- A holder's answer is accepted unless it's in the future, and is stored as it was given, at that station alone.
-- A revision of a stored event is accepted unless it would leave the layers out of order. It touches no answer, no
-  claim and no other event.
+- A holder's answer is accepted unless its arrival is in the future, and is stored as it was given, at that station alone.
+- A revision of a stored event is accepted unless it would leave the layers out of order. Telling whether they're in
+  order is only tested. A revision touches no answer, no claim and no other event.
 - A stored event takes a late station unless it has 200, or one with that code or at that site. The station comes last,
   with no looks. The earlier stations and their answers, the settings, the location, the revisions, all claims and
   every other event stay as they were. A refusal changes nothing.
@@ -151,8 +153,10 @@ Where the proofs stop:
 - An analyst is an account, so a person with two accounts counts as two analysts.
 - They take the geometry as given: directions and whether a station has one, distances, travel times and where
   a grid point is.
+- The best fit needn't be where the quake was, and the readings that miss needn't be the wrong ones.
 - A point's misfit is measured from the median origin time. That no other time fits better is only tested.
-- They begin after a request is read and its sender is known, and end before the reply is written.
+- They begin after a request is read and its sender is known, and end before the reply is written. So "accepted"
+  assumes that each field is within its limits. An arrival before 1900, say, has already been refused.
 - They cover calls that return. A panic, or running out of time or memory, fails the request.
 - They trust the store's library, and start from an empty store. That the location is the best, and that a new
   claim is in the widest arc, isn't checked again as the server runs. So if a later version locates events
