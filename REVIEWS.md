@@ -59,3 +59,55 @@ arrivals of README.md's example, and X is at (45.3, -74), with its arrival at 08
 The other gaps that are named did little harm. A leap second put one reading 1 s out, and it was sent for a second look.
 A quake at 30 km that was held at 10 km moved 2 km. Flat layers added 1.6 s at 2,000 km. A disabled account's claim
 expired as usual.
+
+## 2027-01-07, second review, at 50c6edc
+
+This one looked where the first didn't. It found one trivial bug, and no wrong location or panic.
+
+### What was tried
+All of it was done on the built server.
+- 300 noisy events on the full 201 by 201 grid, without layers, against a model that was written for this review.
+  Each location's misfit was within 1 ms of the model's best. Also about 1,400 events with exact arrivals from a known
+  quake: inside and outside the grid, with one-sided networks, and on coarse grids.
+- 2,400 answers from eight analysts, through 86 kills and SIGTERMs, with retries under their keys. Each was stored once.
+- The largest event with stations in a line, in a ring and all over the Earth, and with tied or sorted arrivals. A
+  revision took 0.4 s at most. Every answer was accepted with 60 analysts at once (15 s), and on an overloaded machine.
+- A data folder or journal that's removed, moved, swapped or overwritten while in use (gap 4). A flipped bit in the
+  journal, at each of eight places, stopped the server from starting. Full memory gave 507, and lost nothing.
+- Going from the build before layers to this one, and back. The older one refuses layered data, and leaves it intact.
+- 43 odd names and 15 odd passwords. Each account that was accepted could log in, and each of those names could be
+  reset and disabled.
+- Keys that are repeated from another session, after a reset and after a refusal; paging while events are entered;
+  sending a revision's `was` back; and odd bodies, content types and queries.
+
+### Bug
+**1. A repeated logout doesn't get its first reply.** It's trivial, since the session has ended either way, and it may
+be README.md that should change.
+- Input: send `POST /logout` twice, with one token and one `Idempotency-Key`.
+- Right answer: 204 both times. README.md says that a repeat "gets its first reply, unless it has a password in it".
+- What it did: 204, and then 401 `bad_key`.
+
+### Gaps for the owner to decide
+The worst comes first. "The four" are the stations and arrivals of README.md's example.
+
+1. **An analyst can't correct their own slip, or have it checked.** On the four, Ann gives N as 09.33 for 08.33. The
+   location is 3.6 km out, and nothing misses by more than the tolerance. Her correction gets 409 `not_holding`, and
+   Bo's claim gets 204. Should she be able to ask for a second look?
+2. **One careless analyst can use up most of a network.** Ann reports all ten stations of an event unreadable, and is
+   then disabled. Bo is offered four of them and reads each. The other six stay `unreadable`, with `looks_wanted` 0,
+   so the location rests on four readings, which README.md says are too few to show a wrong one.
+3. **A quake outside the grid isn't always put on its edge.** Enter rough position 46.5, -75 and speed 6, with stations
+   at (45.4, -75.7), (45.5, -73.6), (45, -74.7), (44.3, -76.5), (45.2, -72.5) and (44.6, -75.2). Give them 60.08, 70.98,
+   71.61, 78.15, 84.39 and 76.16 s, which are exact for a quake at (48.5, -77.1). The location is 141 km out, with
+   `is_on_grid_edge` false and `gap_deg` 305.2, and the fourth station ends as `fits_badly`. It's rare: this was the
+   only one of 500 such quakes.
+4. **`GET /healthz` says "ok" while nothing can be saved.** With the data folder moved away, every write and login got
+   503 for the minute that it was watched, and the health check got 200. Full memory does the same, with 507.
+   - A restart without the folder makes an empty store, and only the log says so. `DATA_THERE=1` prevents that, but
+     README.md doesn't mention it, or backups.
+   - A write that came within a few milliseconds of the folder's being swapped for a copy was twice acknowledged,
+     though the copy didn't have it. So stop the server before restoring its data.
+5. **A coarse grid blames good readings.** With `grid_spacing_km` 10 and the default tolerance, 9 of 100 events with six
+   exact arrivals asked for second looks. None did at 2 or 5 km. Each one uses up that station's only second look.
+6. **Two accounts can have names that look the same.** `ann` was accepted beside `аnn`, whose first letter is Cyrillic.
+   A report shows only names, so a reader can't tell whose look is whose.
