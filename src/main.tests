@@ -376,14 +376,15 @@ fn enter_stations(stations: [Station]) -> Text {
   "/events/" + post_stations(stations).text_at("id")
 }
 
-// Sends the arrival from the example in README.md. X is a fifth station, at 45.3, -74.
+// Sends the arrival from the example in README.md. X is a fifth station, at 45.3, -74, and X2 is
+// another code for it.
 fn give(analyst: TestClient, event: Str, code: Str) -> Reply {
   seconds = match code {
     "N" => "08.33"
     "E" => "11.84"
     "S" => "10.64"
     "W" => "11.61"
-    "X" => "17.10"
+    "X" | "X2" => "17.10"
     else => panic("no such station")
   }
 
@@ -1307,6 +1308,78 @@ test "whatever fails, an addition that races a revision and an answer loses noth
     for _ in 0..5 { _ = pick(ann, twin, claim_next(ann, twin)) }
     shown = ann.get(event)
     expect outcome_in(shown) == outcome_in(ann.get(twin)) and shown.int_at("revisions.size") == 1
+  })
+}
+
+fn reopen(by: TestClient, event: Str, code: Str) -> Reply {
+  by.post("{event}/stations/{code}/reopen", "")
+}
+
+// Who has answered for the station in position `at`, oldest first.
+fn analysts_in(reply: Reply, at: Int) -> List<Text> {
+  looks = "stations.{at}.looks"
+  List.filled_by(reply.int_at("{looks}.size"), i => reply.text_at("{looks}.{i}.analyst"))
+}
+
+test "a mistyped station is reopened, reported unreadable and added under another code"
+    with scenarios {
+  with_server(() => {
+    (ann, bo, cy, sam) = (hire("ann"), hire("bo"), hire("cy"), hire("sam", :seismologist))
+    event = enter_example()
+    read_example(ann, event)
+    expect add(sam, event, station_at("X", 45.3, 74.0)).status() == 201
+    work_through(ann, event, ["X"])
+    work_through(bo, event, ["X", "E", "N", "S"])
+    spoiled = ann.get(event)
+    expect place_in(spoiled) == ["46.89171", "-73.68422", "5"]
+
+    reopened = reopen(sam, event, "X")
+    expect reopened.status() == 200 and reopened.json_at("location") == spoiled.json_at("location")
+    expect statuses_in(reopened)[4] == "needs_second_look" and reopened.int_at("looks_wanted") == 1
+    for analyst in [ann, bo] { expect analyst.post("{event}/claim", "").status() == 204 }
+
+    expect cy.post("{event}/claim", "").json_at("is_second_look") == "true"
+    expect place_in(give_up_on(cy, event, "X")) == ["45.96399", "-74.90944", "4"]
+    mended = ann.get(event)
+    expect statuses_in(mended)[4] == "unreadable" and analysts_in(mended, 4) == ["ann", "bo", "cy"]
+    expect mended.int_at("looks_wanted") == 0
+
+    expect add(sam, event, Station("X2", late_x.position)).status() == 201
+    work_through(ann, event, ["X2"])
+    expect place_in(ann.get(event)) == ["45.96399", "-74.90944", "5"]
+  })
+}
+
+test "a bad second look is reopened and put right, and the station can be reopened again"
+    with scenarios {
+  with_server(() => {
+    (ann, bo, cy, sam) = (hire("ann"), hire("bo"), hire("cy"), hire("sam", :seismologist))
+    event = enter_example()
+    lose_north(ann, event)
+    expect claim_next(bo, event) == "N"
+    an_hour_late = `{"arrival":"2026-03-01T09:00:08.33Z"}`
+    expect bo.post("{event}/stations/N/arrival", an_hour_late).status() == 200
+    work_through(bo, event, ["W"])
+    expect place_in(ann.get(event)) == ["45.10438", "-73.89165", "4"]
+
+    reopened = reopen(sam, event, "N")
+    expect reopened.status() == 200
+    power_loss()
+    start([])
+    expect ann.get(event).body == reopened.body
+
+    work_through(cy, event, ["N"])
+    mended = ann.get(event)
+    expect place_in(mended) == ["45.96399", "-74.90944", "4"]
+    expect statuses_in(mended) == ["read", "read", "read", "read"]
+    expect analysts_in(mended, 0) == ["ann", "bo", "cy"] and mended.json_at("revisions") == "[]"
+
+    expect reopen(sam, event, "N").status() == 200
+    for analyst in [ann, bo, cy] { expect analyst.post("{event}/claim", "").status() == 204 }
+    expect give_up_on(sam, event, "N").json_at("location") == "null"
+    withdrawn = ann.get(event)
+    expect statuses_in(withdrawn)[0] == "unreadable" and withdrawn.int_at("looks_wanted") == 0
+    expect analysts_in(withdrawn, 0) == ["ann", "bo", "cy", "sam"]
   })
 }
 
