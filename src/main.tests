@@ -1383,6 +1383,54 @@ test "a bad second look is reopened and put right, and the station can be reopen
   })
 }
 
+type Slip = no_slip | within_tolerance | early | an_hour_late | gives_up
+
+// Answers for whichever station the analyst is offered, if there is one.
+fn slip_up(analyst: TestClient, event: Str, slip: Slip) {
+  offer = analyst.post("{event}/claim", "")
+  if offer.status() == 204 { return }
+  code = offer.text_at("station")
+  reply = match slip {
+    :no_slip => pick(analyst, event, code)
+    :within_tolerance => pick(analyst, event, code, 900ms)
+    :early => pick(analyst, event, code, -5s)
+    :an_hour_late => pick(analyst, event, code, 1h)
+    :gives_up => analyst.post("{event}/stations/{code}/unreadable", "")
+  }
+
+  expect reply.status() == 200
+}
+
+// SW is entered at a wrong position, and Ann and Bo answer as badly as they like. Whatever that
+// leaves, one careful analyst has to be able to get the location that five good readings give.
+test "no mistake in a position or an answer spoils an event for good" (
+  mistyped: Position,
+  slips: [(Slip, Slip); 6],
+) with scenarios {
+  with_server(() => {
+    (ann, bo, cy, chief) = (hire("ann"), hire("bo"), hire("cy"), log_in("chief"))
+    (event, flawless) = (enter_event(5), enter_event(5))
+    for _ in 0..5 { slip_up(cy, flawless, :no_slip) }
+
+    // This is refused if it happens to be at another station's site.
+    _ = add(chief, event, Station("SW", mistyped))
+    for (hers, his) in slips {
+      slip_up(ann, event, hers)
+      slip_up(bo, event, his)
+    }
+
+    codes = codes_in(ann.get(event))
+    for code in codes { expect reopen(chief, event, code).status() == 200 }
+    for _ in codes {
+      slip_up(cy, event, if claim_next(cy, event) == "SW" { :gives_up } else { :no_slip })
+    }
+
+    mended = ann.get(event)
+    expect mended.json_at("location") == ann.get(flawless).json_at("location")
+    expect mended.int_at("looks_wanted") == 0
+  })
+}
+
 test "events are listed newest first, a page at a time" with scenarios {
   with_server(() => {
     (chief, older, newer) = (log_in("chief"), enter_event(), enter_event())
