@@ -2,13 +2,13 @@
 
 ## Open questions about the spec
 
-- Should a late station be refused if it's less than 10 metres from one that the event has? The ticket that brought late stations doesn't list that refusal, but without it one site could count four times, against rule 1. So it gets 400, as it would from `POST /events`. That goes for events from before rule 1 too, though the pairs that they already have don't stop an addition.
+None.
 
 ## Rules that must always hold
 
 1. No location is reported from fewer than four stations. An event is entered only if its stations are all 10 metres or more apart, and a station is added only if it's that far from all the others, so a location rests on at least four different sites. Stations that were stored before that rule are exempt.
-2. Each station contributes at most one reading to an event.
-3. A second look goes to a different analyst, also after an "unreadable" or a password reset.
+2. Each station contributes at most one reading to an event, which is its latest look's.
+3. Nobody answers twice for one station. So each further look goes to a different analyst, also after an "unreadable", a password reset or a reopening.
 4. Of the stations available to me, I'm offered one in the widest uncovered direction.
 5. The location is the grid point that best fits the readings as they stand now.
 6. I hold one station at a time, across all events, and while I hold it nobody else can claim it or answer for it.
@@ -19,6 +19,8 @@
 11. A revision never loses or changes an answer, a claim or an earlier revision.
 12. Adding a station never loses or changes an earlier station, an answer, a claim or a revision.
 13. An event with an added station has the same location and residuals as one that was entered with it, and has the same settings and readings.
+14. Only a seismologist or an admin reopens a station, and it then waits until it's answered.
+15. Reopening never loses or changes an answer, a claim, a revision or the location.
 
 ## Other rules
 
@@ -32,12 +34,18 @@
 - Within the widest gap, the station farthest from a covered direction comes first, then the nearest, then the first entered.
 - Second looks don't go ahead of unread stations. A station that waits for one leaves its direction uncovered, and competes on that.
 - An event is *short* while its stations that contribute a reading and those that have no look yet, claimed or not, together number fewer than four. While it's short, each station whose only look is "unreadable" needs a second look, in stored events too.
-- While an event isn't short, an "unreadable" asks nothing of anyone. Those that were waiting go back to `unreadable`, but a second look that's already claimed is accepted.
-- A reading that waits for a second look still counts toward the location. It stops waiting if later readings make it fit, but a second look that's already claimed is accepted.
-- A second look isn't blind. Every signed-in account can see the first look, and its residual.
-- The second look wins, even if it says "unreadable". The station then contributes nothing, and a location that's left with three stations is withdrawn.
-- There's no third look. A second reading that fits badly stays in the location.
-- A second look waits for as long as it takes another analyst to come.
+- While an event isn't short, an "unreadable" asks nothing of anyone unless it's reopened. Those that were waiting go back to `unreadable`, but a second look that's already claimed is accepted.
+- A reading that waits for a second look still counts toward the location. Unless it's reopened, it stops waiting if later readings make it fit, but a second look that's already claimed is accepted.
+- A second look isn't blind. Every signed-in account can see the earlier looks, and the residual.
+- The latest look wins, even if it says "unreadable". The station then contributes nothing, and a location that's left with three stations is withdrawn.
+- A station with two or more looks waits only when it's reopened. Its reading stays in the location, even if it fits badly.
+- A second look waits for as long as it takes another analyst to come. So does a reopened station, even if every account has answered for it.
+- A seismologist or an admin may reopen any station that has a look, in any event, and any number of times. They may answer for it themselves, if they haven't yet.
+- A reopened station waits as for a second look, however well it fits and whether or not the event is short. Only its next answer ends the wait, and a revision, an added station or a claim that's given back or expires doesn't.
+- Reopening doesn't change whether an event is short.
+- If a station is reopened while it's claimed, the claim keeps its expiry, and its answer ends the wait, even a late one.
+- Reopening isn't listed in `revisions`, and a report doesn't tell it from any other wait. Doing it again before the answer gets 200, and changes nothing.
+- A refused reopening changes nothing. An analyst always gets 403. For anyone else, an unknown event or station gets 404, and a station with no look gets 409 `no_look`, even if it's claimed.
 - An arrival can't be in the future, or before 1900. It's kept to the microsecond, and fitted to the millisecond. Leap seconds aren't counted, so arrivals on either side of one are a second too close.
 - Of grid points that fit equally well, the one nearest the rough position is the location.
 - Depth is held where the seismologist put it, and isn't solved for.
@@ -45,13 +53,14 @@
 - A station's code is up to 32 capitals, digits, dots and dashes.
 - A source that's exactly on a boundary is in the layer above, so it sends a head wave along that boundary.
 - A station's `travel_time_s` and `phase` are from the location, or from the rough position while there's none, at the event's depth. An exact tie between two waves is `direct`. A head wave that leads by less than 0.01 ms in a real crust, or 0.6 ms in the slowest rock that's allowed, may count as a tie.
-- An event can't be removed, and a station can't be moved, renamed or removed. To correct those, enter the event again.
+- An event can't be removed, and a station can't be moved, renamed or removed. One that's been reported unreadable keeps its code and its site, and counts toward the 200.
 - A seismologist or an admin may add a station to any event, whoever entered it, and even if it wants no more looks or has two codes at one site.
+- A late station that's less than 10 metres from one that the event has is refused, in events from before rule 1 too. The pairs that those already have don't stop an addition.
 - An added station comes last and is unread, and from then on it's like any other. It counts toward whether the event is short, so an "unreadable" may stop waiting for a second look.
 - Adding a station doesn't move the location, and isn't listed in `revisions`.
 - A refused addition changes nothing. An analyst always gets 403. For anyone else, the 400 for a missing or bad field comes before an unknown event's 404. Then come the 400s for a 201st station, a code that the event has and a site that it has, in that order.
 - A seismologist or an admin may revise any event's fields but `stations`, whoever entered it, and even if it has two codes at one site.
-- A revision relocates the event at once, so a reading may start or stop waiting for a second look. One that was given still wins, and there's still no third.
+- A revision relocates the event at once, so a reading may start or stop waiting for a second look. One that was given still wins, and a revision never asks for a third.
 - Claims keep their expiry through a revision or an addition, and their answers are accepted even if they're no longer wanted.
 - A refused revision changes nothing. An analyst always gets 403. For anyone else, the 400 for a field that's wrong by itself comes before an unknown event's 404.
 - A revision that changes no value gets 200, and isn't listed in `revisions`.

@@ -167,6 +167,13 @@ pub fn Event.record(edit self, at: Int, look: Look) {
   @location = locator.locate(@setup, readings_of(@stations))
 }
 
+// The station in position `at` keeps its reading, so the location stands.
+pub fn Event.reopen(edit self, at: Int) {
+  require 0 <= at < @stations.size
+
+  @stations[at].reopen()
+}
+
 pub type BadLayers {}
 
 // Changes the settings, notes what they were, and locates the event afresh.
@@ -211,11 +218,12 @@ fn Event.is_short(self) -> Bool {
     < min_stations
 }
 
-// This isn't stored, so a reading that was blamed wrongly is cleared once later ones vindicate it,
-// and an "unreadable" stops waiting once the event can do without it.
+// Only a reopening is stored. So a reading that was blamed wrongly is cleared once later ones
+// vindicate it, and an "unreadable" stops waiting once the event can do without it.
 pub fn Event.needs_second_look(self, station: Station) -> Bool {
-  claim result == (station.looks is [only] and @doubts(station, only))
+  claim result == (station.is_reopened or (station.looks is [only] and @doubts(station, only)))
 
+  if station.is_reopened { return true }
   station.looks.size == 1
     and if station.reading() is none { @is_short() } else { @fits_badly(station) }
 }
@@ -264,11 +272,13 @@ pub fn Event.bearing(self, station: Station) -> Bearing {
 fn Event.covers(self, station: Station, claimed: [Code]) -> Bool {
   claim if claimed.has(station.code) {
     result
+  } else if station.is_reopened {
+    not result
   } else {
     result == match station.looks {
       [] => false
       [only] => only.answer is :arrival(_) and not @misses(station, only)
-      [_, second, ..] => second.answer is :arrival(_)
+      else => station.looks.last()?.answer is some(:arrival(_))
     }
   }
 
@@ -294,6 +304,8 @@ pub fn Event.wants_look(self, station: Station) -> Bool {
 fn Event.is_available(self, station: Station, analyst: Str, claimed: [Code]) -> Bool {
   claim if claimed.has(station.code) {
     not result
+  } else if station.is_reopened {
+    result == every look in station.looks { look.analyst != analyst }
   } else {
     result == match station.looks {
       [] => true

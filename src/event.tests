@@ -159,7 +159,7 @@ test "a residual of exactly the tolerance still fits" {
   expect Event { ..exact, tolerance: Seconds.units(residual - 1) }.doubted() == ["N"]
 }
 
-test "a second look replaces the first, and there's no third even if it fits no better" {
+test "a second look replaces the first, and no third is asked for even if it fits no better" {
   var event = with_bad_north()
   error = each(0s, 3s)
   event.pick("N", error, "bo")

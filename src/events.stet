@@ -1,4 +1,4 @@
-// The routes for entering events, revising them, adding stations to them and reading them.
+// The routes for entering, revising and reading events, and for adding and reopening stations.
 import error
 import json { Json }
 import server/http { Created, Request, Response, SignedIn, Staff }
@@ -13,13 +13,14 @@ import ./queue
 import ./report { EventReport, EventSummary }
 import ./revision { Changes }
 import ./state { State, database }
-import ./station { Code, Station }
+import ./station { Code, NoLook, Station }
 
 pub fn add_routes(edit router: http.Router<Text>) {
   router.write("POST /events", create)
   router.read("GET /events", list)
   router.read("GET /events/:id", show)
   router.write("POST /events/:id/stations", add_station)
+  router.write("POST /events/:id/stations/:code/reopen", reopen)
 
   // A revision searches the grid, as an answer does.
   router.with(http.Options { cpu: 1s }, group => group.write("PATCH /events/:id", revise))
@@ -166,6 +167,25 @@ pub fn save_station(edit state: State, id: Str, code: Code, position: Position) 
       )
       :site_taken(earlier) => shared_site(earlier, code)
     }
+  }
+
+  state.events.put(id, found)
+}
+
+fn reopen(caller: Staff<Text>, request: Request, id: Str, code: Str) -> Response {
+  database.write(request, caller, (state, tx) => {
+    save_reopening(edit state, id, code)
+    reopened = error.found(state.events.get(id))
+    claimed = queue.claimed_stations(state, id, tx.now)
+    http.json_of(200, report.report_event(id, reopened, claimed, tx.members))
+  })
+}
+
+pub fn save_reopening(edit state: State, id: Str, code: Str) {
+  var found = error.found(state.events.get(id))
+  at = error.found(found.find_station(code))
+  found.reopen(at) catch NoLook(_) {
+    fail error.conflict("this station has no look yet, so it can't be reopened", code: "no_look")
   }
 
   state.events.put(id, found)

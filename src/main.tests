@@ -1383,7 +1383,7 @@ test "a bad second look is reopened and put right, and the station can be reopen
   })
 }
 
-type Slip = no_slip | within_tolerance | early | an_hour_late | gives_up
+type Slip = no_slip | within_tolerance | early | very_late | gives_up
 
 // Answers for whichever station the analyst is offered, if there is one.
 fn slip_up(analyst: TestClient, event: Str, slip: Slip) {
@@ -1394,7 +1394,7 @@ fn slip_up(analyst: TestClient, event: Str, slip: Slip) {
     :no_slip => pick(analyst, event, code)
     :within_tolerance => pick(analyst, event, code, 900ms)
     :early => pick(analyst, event, code, -5s)
-    :an_hour_late => pick(analyst, event, code, 1h)
+    :very_late => pick(analyst, event, code, 50m)
     :gives_up => analyst.post("{event}/stations/{code}/unreadable", "")
   }
 

@@ -25,17 +25,21 @@ pub data Look { analyst: Text, answer: Answer, answered_at: Moment }
 pub type Station {
   pub readonly code: Code,
   pub readonly position: Position,
-  pub readonly looks: List<Look> = [],  // oldest first
+  pub readonly looks: List<Look> = [],     // oldest first
+  pub readonly is_reopened: Bool = false,  // A seismologist has asked for one more look.
 }
-  claim @looks.size <= 2
-  // A second look is by a different analyst.
-  claim if @looks.size == 2 { @looks[0].analyst != @looks[1].analyst }
+  // Nobody answers twice.
+  // allow(slow-guard): each look after the second takes a reopening and another account
+  claim every i in 0..@looks.size {
+    every j in i + 1..@looks.size { @looks[i].analyst != @looks[j].analyst }
+  }
+  claim if @is_reopened { not @looks.is_empty() }
 
 pub Station is store.Row
 
 pub fn Station.new(code: Code, position: Position) -> Station { Station { code, position } }
 
-// The one reading that the station contributes, if it has any. A second look replaces the first.
+// The one reading that the station contributes, if it has any. Each look replaces the one before.
 pub fn Station.reading(self) -> Reading? {
   claim (result is not none) == (@looks.last()?.answer is some(:arrival(_)))
   claim if result is some(given) {
@@ -49,15 +53,19 @@ pub fn Station.reading(self) -> Reading? {
 // Whether a look is wanted depends on the rest of the event too, and may change while it's under
 // way.
 pub fn Station.accepts_look(self, analyst: Str) -> Bool {
-  match @looks {
-    [] => true
-    [first] => first.analyst != analyst
-    else => false
-  }
+  (@looks.size < 2 or @is_reopened) and @looks.all(look => look.analyst != analyst)
 }
 
 pub fn Station.add_look(edit self, look: Look) {
   proved require @accepts_look(look.analyst)
 
   @looks.push(look)
+  @is_reopened = false
+}
+
+pub type NoLook {}
+
+pub fn Station.reopen(edit self) {
+  if @looks.is_empty() { fail NoLook {} }
+  @is_reopened = true
 }
