@@ -90,6 +90,30 @@ pub State is saved_state.Stored {
       tx.keeps_rule("only a station's holder answers for it, in their own name", answered_by_holder)
     proved require kept_answered_by_holder
 
+    reopened_by_seismologist = events.all_changes(before.events, (_, was, now) => {
+      later = now else return true
+      tx.role >= Role.seismologist.rank or every at, station in later.stations {
+        not station.is_reopened or was?.stations.get(at)?.is_reopened == true
+      }
+    })
+
+    kept_reopened_by_seismologist =
+      tx.keeps_rule("only a seismologist reopens a station", reopened_by_seismologist)
+    proved require kept_reopened_by_seismologist
+
+    waits_for_answer = events.all_changes(before.events, (_, was, now) => {
+      (earlier, later) = (was else return true, now else return true)
+      every at, station in earlier.stations {
+        not station.is_reopened
+          or (later.stations.get(at) is some(next)
+            and next.is_reopened == (next.looks.size == station.looks.size))
+      }
+    })
+
+    kept_waits_for_answer =
+      tx.keeps_rule("a reopened station waits until it's answered, and no longer", waits_for_answer)
+    proved require kept_waits_for_answer
+
     claims_respected = claims.all_changes(before.claims, (analyst, was, now) => {
       analyst == tx.user_id or (now is none and was is some(held) and held.expires_at <= tx.now)
     })
@@ -185,8 +209,8 @@ pub proof fn new_state_is_valid() {
   claim State {}.has_sound_claims()
 }
 
-// Stations stay as they are and where they are in the list, but for added looks. Added stations,
-// the settings and revisions have their own rules.
+// Stations stay as they are and where they are in the list, but for added looks. Added and
+// reopened stations, the settings and revisions have their own rules.
 fn keeps_history(earlier: Event, later: Event) -> Bool {
   // A new field won't compile until it's listed here.
   Event { stations, name: _, setup: _, tolerance: _, location: _, revisions: _ } = earlier

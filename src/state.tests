@@ -181,3 +181,40 @@ test "nobody claims a station that they've already read" {
   expect is_allowed(before, "bo", :analyst, state => state.claims.put("bo", claim_on("N")))
   expect not is_allowed(before, "ann", :analyst, state => state.claims.put("ann", claim_on("N")))
 }
+
+fn reopened(take event: Event, at: Int) -> Event {
+  event.reopen(at)
+  event
+}
+
+fn given_up_by(analyst: Str, take event: Event, at: Int) -> Event {
+  event.record(at, Look { analyst, answer: :unreadable, answered_at: Moment.epoch() })
+  event
+}
+
+test "only a seismologist reopens a station, even if another one is waiting" {
+  role = each(Role.all)
+  answered = given_up_by("bo", given_up_by("bo", samples.new_event(), 0), 3)
+  for earlier in [answered, reopened(answered, 0)] {
+    expect may_replace(earlier, reopened(earlier, 3), role) == (role != :analyst)
+  }
+}
+
+test "a reopened station waits until it's answered, and no longer" {
+  answered = given_up_by("bo", samples.new_event(), 3)
+  waiting = reopened(answered, 3)
+  expect not may_replace(waiting, answered)
+
+  var before = ann_holding()
+  before.events.put("e", waiting)
+  done = given_up_by("ann", waiting, 3)
+  expect is_allowed(before, "ann", :analyst, state => state.events.put("e", done))
+  expect not is_allowed(before, "ann", :admin, state => state.events.put("e", reopened(done, 3)))
+
+  // An answer for another station doesn't end the wait.
+  before.claims.put("ann", claim_on("NE"))
+  for (event, is_waiting) in [(waiting, true), (answered, false)] {
+    later = given_up_by("ann", event, 0)
+    expect is_allowed(before, "ann", :analyst, state => state.events.put("e", later)) == is_waiting
+  }
+}
