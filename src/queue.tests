@@ -1,6 +1,6 @@
-// Analysts claim, answer and wander off in any order, on two events at once, which are revised
-// and given late stations under them. After each step, the queue is compared with a plain model
-// that knows who holds what and who has answered what.
+// Analysts claim, answer and wander off in any order, on two events at once, which are revised and
+// have stations added and reopened under them. After each step, the queue is compared with a plain
+// model that knows who holds what and who has answered what.
 import ./crust { Layer }
 import ./earth { Position }
 import ./event { Event, Seconds }
@@ -100,6 +100,7 @@ table Site   | latitude: F64 | longitude: F64 {
 // These come at drawn turns, and aren't steps, or a small network would never stay short for long.
 type Turn = Int where 0 <= it < 100
 data Addition { turn: Turn, id: EventId, site: Site }
+data Reopening { turn: Turn, id: EventId, at: At }
 
 data Hold { analyst: Analyst, id: EventId, at: At, since: Moment }
 data Given { analyst: Analyst, at: At, answer: Answer }
@@ -109,6 +110,7 @@ data Sheet {
   positions: List<Position>,
   event: Event,
   answers: List<Given> = [],
+  reopened: List<At> = [],  // since their latest answers
   settings: Settings = Settings {},
   revision_count: Int = 0,
 }
@@ -144,7 +146,10 @@ fn Sheet.is_short(self) -> Bool {
 }
 
 fn Sheet.wants_look(self, at: At) -> Bool {
-  @looks(at) == 0 or @is_doubted(at) or (@is_short() and @looks(at) == 1 and @arrival(at) is none)
+  @looks(at) == 0
+    or @reopened.has(at)
+    or @is_doubted(at)
+    or (@is_short() and @looks(at) == 1 and @arrival(at) is none)
 }
 
 // By the textbook formula, and not by the vectors in earth.
@@ -168,7 +173,7 @@ fn Model.is_held(self, id: EventId, at: At) -> Bool {
 fn Model.due(self, id: EventId, analyst: Analyst) -> At? {
   sheet = @sheets[Int(id)]
   covering = sheet.everywhere().filter(at => {
-    @is_held(id, at) or (sheet.arrival(at) is not none and not sheet.is_doubted(at))
+    @is_held(id, at) or (sheet.arrival(at) is not none and not sheet.wants_look(at))
   })
 
   available = sheet.everywhere().filter(at => {
@@ -233,6 +238,7 @@ fn finish(edit state: State, edit model: Model, analyst: Analyst, skill: Skill) 
 
   edit sheet = model.sheets[Int(id)]
   sheet.answers.push(Given { analyst, at, answer: given })
+  sheet.reopened.retain(it => it != at)
   sheet.event = state.events.get(id.name) else panic("the event is there")
   expect sheet.event.location == locator.locate(sheet.settings.setup(), sheet.readings())
 }
@@ -271,6 +277,28 @@ fn add_station(edit state: State, edit model: Model, id: EventId, site: Site) {
   expect sheet.event.stations == earlier.stations + [Station(code, position)]
   expect sheet.event.revisions == earlier.revisions
   expect sheet.event.location == locator.locate(sheet.settings.setup(), sheet.readings())
+}
+
+fn reopen(edit state: State, edit model: Model, id: EventId, at: At) {
+  edit sheet = model.sheets[Int(id)]
+  if sheet.looks(at) == 0 {
+    code = code_of(at)
+    if at < sheet.positions.size {
+      expect events.save_reopening(edit state, id.name, code) fails error.Error { status: 409, .. }
+    } else {
+      expect events.save_reopening(edit state, id.name, code) fails error.Error { status: 404, .. }
+    }
+
+    return
+  }
+
+  earlier = copy sheet.event
+  events.save_reopening(edit state, id.name, code_of(at))
+  sheet.event = state.events.get(id.name) else panic("the event is there")
+  if sheet.reopened.has(at) { expect sheet.event == earlier }
+  sheet.reopened.push_unique(at)
+  expect sheet.event.stations.map(it => it.looks) == earlier.stations.map(it => it.looks)
+  expect sheet.event.revisions == earlier.revisions and sheet.event.location == earlier.location
 }
 
 fn take_step(edit state: State, edit model: Model, step: Step) {
@@ -323,12 +351,22 @@ fn expect_agreement(state: State, model: Model) {
   }
 }
 
-fn compare_with_model(networks: [Network], steps: [Step], additions: [Addition]) {
+fn compare_with_model(
+  networks: [Network],
+  steps: [Step],
+  additions: [Addition],
+  reopenings: [Reopening],
+) {
   var state = State {}, model = Model { sheets: networks.map(network => Sheet(network)) }
   for id in EventId.all { state.events.insert(id.name, model.sheets[Int(id)].event) }
   for turn, step in steps {
     for addition in additions.filter(it => it.turn == turn) {
       add_station(edit state, edit model, addition.id, addition.site)
+      expect_agreement(state, model)
+    }
+
+    for reopening in reopenings.filter(it => it.turn == turn) {
+      reopen(edit state, edit model, reopening.id, reopening.at)
       expect_agreement(state, model)
     }
 
@@ -338,7 +376,7 @@ fn compare_with_model(networks: [Network], steps: [Step], additions: [Addition])
 }
 
 test "the queue agrees with a plain model" (networks: [Network; 2], steps: [Step; 100]) {
-  compare_with_model(networks, steps, [])
+  compare_with_model(networks, steps, [], [])
 }
 
 test "the queue agrees with that model while stations are added" (
@@ -346,5 +384,14 @@ test "the queue agrees with that model while stations are added" (
   steps: [Step; 100],
   additions: [Addition; 4],
 ) {
-  compare_with_model(networks, steps, additions)
+  compare_with_model(networks, steps, additions, [])
+}
+
+test "the queue agrees with that model while stations are reopened" (
+  networks: [Network; 2],
+  steps: [Step; 100],
+  additions: [Addition; 2],
+  reopenings: [Reopening; 60],
+) {
+  compare_with_model(networks, steps, additions, reopenings)
 }
