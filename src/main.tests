@@ -1383,6 +1383,152 @@ test "a bad second look is reopened and put right, and the station can be reopen
   })
 }
 
+test "a reopened station waits however well it fits, through a revision and an addition"
+    with scenarios {
+  with_server(() => {
+    (ann, bo, sam, event) = (hire("ann"), hire("bo"), hire("sam", :seismologist), enter_example())
+    expect claim_next(ann, event) == "N"
+    a_second_late = `{"arrival":"2026-03-01T08:00:09.33Z"}`
+    expect ann.post("{event}/stations/N/arrival", a_second_late).status() == 200
+    work_through(ann, event, ["S", "W", "E"])
+    expect place_in(ann.get(event)) == ["45.93699", "-74.88362", "4"]
+    expect statuses_in(ann.get(event)) == ["read", "read", "read", "read"]
+
+    expect reopen(sam, event, "N").status() == 200
+    lenient = sam.patch(event, `{"tolerance_s":5}`)
+    expect statuses_in(lenient)[0] == "needs_second_look"
+    expect lenient.json_at("stations.0.residual_s") == "0.103"
+    expect ann.get("/events").int_at("events.0.looks_wanted") == 1
+    expect ann.post("{event}/claim", "").status() == 204
+
+    if each(false, true) {
+      expect statuses_in(add(sam, event, late_y))[0] == "needs_second_look"
+    }
+
+    work_through(bo, event, ["N"])
+    expect place_in(ann.get(event)) == ["45.96399", "-74.90944", "4"]
+  })
+}
+
+// Returns the event's path.
+fn enter_five() -> Text {
+  enter_stations([3, 1, 2, 4][..].map(at => samples.stations[at]) + [late_x])
+}
+
+test "an unreadable can be reopened though its event isn't short" with scenarios {
+  with_server(() => {
+    (ann, bo, sam, event) = (hire("ann"), hire("bo"), hire("sam", :seismologist), enter_five())
+    expect give_up_on(ann, event, "N").status() == 200
+    work_through(ann, event, ["W", "E", "S", "X"])
+    expect status_of(ann, event, "N") == "unreadable"
+    expect ann.get(event).json_at("location.gap_deg") == "172.7"
+
+    expect reopen(sam, event, "N").status() == 200
+    work_through(bo, event, ["N"])
+    expect place_in(ann.get(event)) == ["45.96399", "-74.90944", "5"]
+    expect ann.get(event).json_at("location.gap_deg") == "94.6"
+  })
+}
+
+fn read_five(analyst: TestClient, event: Str) {
+  for _ in 0..5 {
+    expect give(analyst, event, claim_next(analyst, event)).status() == 200
+  }
+}
+
+test "reopened stations are offered by their gaps, and wait on if they're given back"
+    with scenarios {
+  with_server(() => {
+    (ann, bo, cy, sam) = (hire("ann"), hire("bo"), hire("cy"), hire("sam", :seismologist))
+    event = enter_five()
+    read_five(ann, event)
+    for code in ["E", "W"] { expect reopen(sam, event, code).status() == 200 }
+    offer = bo.post("{event}/claim", "")
+    expect offer.text_at("station") == "W" and claim_next(cy, event) == "E"
+
+    move_clock(10m)
+    before = ann.get(event)
+    again = reopen(sam, event, "W")
+    expect again.status() == 200 and again.body == before.body
+    expect statuses_in(again)[3] == "claimed" and bo.get("/claim").body == offer.body
+
+    expect bo.delete("/claim").status() == 204 and status_of(bo, event, "W") == "needs_second_look"
+    work_through(bo, event, ["W"])
+    expect status_of(bo, event, "W") == "read" and bo.post("{event}/claim", "").status() == 204
+  })
+}
+
+test "a second look that's under way ends the wait of a reopening, even if it's late"
+    with scenarios {
+  with_server(() => {
+    (ann, bo, cy, event) = (hire("ann"), hire("bo"), hire("cy"), enter_example())
+    lose_north(ann, event)
+    offer = bo.post("{event}/claim", "")
+    (delay, status) = each((10m, "claimed"), (1h, "needs_second_look"))
+    move_clock(delay)
+    expect statuses_in(reopen(log_in("chief"), event, "N"))[0] == status
+    expect bo.get("/claim").body == offer.body
+
+    expect give(bo, event, "N").int_at("looks_wanted") == 0
+    expect cy.post("{event}/claim", "").status() == 204
+  })
+}
+
+test "a refused reopening says why, and changes nothing" with scenarios {
+  with_server(() => {
+    (ann, bo, sam, event) = (hire("ann"), hire("bo"), hire("sam", :seismologist), enter_example())
+    work_through(ann, event, ["N"])
+    expect claim_next(bo, event) == "S"
+    before = ann.get(event)
+    for code in ["E", "S"] {
+      refusal = reopen(sam, event, code)
+      expect refusal.status() == 409 and refusal.text_at("error") == "no_look"
+      expect refusal.text_at("message") == "this station has no look yet, so it can't be reopened"
+    }
+
+    for (path, code) in [(event[..], "Q"), (event[..], "n"), ("/events/unknown", "N")] {
+      expect reopen(sam, path, code).status() == 404 and reopen(ann, path, code).status() == 403
+    }
+
+    for code in ["N", "E"] { expect reopen(ann, event, code).status() == 403 }
+    expect reopen(anonymous(), event, "N").status() == 401
+    expect ann.get(event).body == before.body
+  })
+}
+
+fn reopen_or_give(people: [TestClient], turn: Int, event: Str) -> Reply {
+  match turn {
+    0 => reopen(people[turn], event, "N")
+    1 => reopen(people[turn], event, "E")
+    else => give(people[turn], event, "N")
+  }
+}
+
+test "whatever fails, reopenings that race an answer lose nothing" with scenarios {
+  with_server(() => {
+    (ann, bo, sam, event) = (hire("ann"), hire("bo"), hire("sam", :seismologist), enter_example())
+    expect sam.patch(event, `{"grid_steps":20}`).status() == 200
+    lose_north(ann, event)
+    expect claim_next(bo, event) == "N"
+    people = [sam, log_in("chief"), bo].map(it => it.with_header("idempotency-key", "k"))
+    replies = simulate(() => tasks.map_index(3, turn => reopen_or_give(people, turn, event)))
+
+    kept = ann.get(event)
+    if replies[1].end is :status(200) { expect statuses_in(kept)[1] == "needs_second_look" }
+    if replies[2].end is :status(200) { expect analysts_in(kept, 0) == ["ann", "bo"] }
+
+    retries = List.filled_by(3, turn => reopen_or_give(people, turn, event))
+    expect retries.all(reply => reply.status() == 200)
+
+    // N still waits only if Bo's answer came before its reopening.
+    north = if analysts_in(retries[0], 0).has("bo") { "needs_second_look" } else { "read" }
+    shown = ann.get(event)
+    expect statuses_in(shown) == [north, "needs_second_look", "read", "read"]
+    expect analysts_in(shown, 0) == ["ann", "bo"]
+    expect place_in(shown) == ["45.96399", "-74.90944", "4"]
+  })
+}
+
 type Slip = no_slip | within_tolerance | early | very_late | gives_up
 
 // Answers for whichever station the analyst is offered, if there is one.
@@ -1497,12 +1643,14 @@ fn set_up_shift(name: Str) -> Customer {
   _ = claim_next(analyst, event)
   _ = seismologist.patch(event, `{"depth_km":12,"layers":` + good_layers(2) + "}")
   _ = add(seismologist, event, late_x)
+  _ = reopen(seismologist, event, "N")
   Customer {
     people: [log_in("{name}-admin"), seismologist, analyst],
     refused: [
       (analyst, "POST /events"),
       (analyst, "PATCH /events/:id"),
       (analyst, "POST /events/:id/stations"),
+      (analyst, "POST /events/:id/stations/:code/reopen"),
       (analyst, "/members/*"),
     ],
   }
