@@ -1,7 +1,8 @@
 #!/usr/bin/env python3
 """Works the largest allowed event through the built server: 200 stations on the widest grid, read
 by four analysts at once, with some wrong readings. Then revises it to have the costliest layers,
-adds the 200th station to another such event, kills the server, and reads both back."""
+reopens every station, adds the 200th station to another such event, kills the server, and reads both
+back."""
 import json, math, os, random, subprocess, time, urllib.request
 from concurrent.futures import ThreadPoolExecutor
 from datetime import datetime, timedelta, timezone
@@ -82,6 +83,16 @@ def revise_and_answer(event, chief, token, changes):
     assert max(revising, answering) < 1 and report["location"]["station_count"] == 200
 
 
+def reopen_all(event, chief):
+    """Returns the report once every station is waiting."""
+    reopenings = [timed("POST", f"{event}/stations/{code}/reopen", chief) for code in arrivals]
+    slowest = max(seconds for _, seconds in reopenings)
+    print(f"the slowest of {len(reopenings)} reopenings took {slowest:.3f} s")
+    report, _ = reopenings[-1]
+    assert slowest < 1 and report["looks_wanted"] == 200
+    return report
+
+
 def add_last_station(chief, settings):
     """Returns the report of an event that's entered one station short, and then given it."""
     event = call("POST", "/events", chief, {**settings, "stations": stations[:-1]})["id"]
@@ -131,6 +142,9 @@ try:
     del entered["stations"]
     report = call("PATCH", event, chief, {**entered, "layers": [], "grid_spacing_km": 1})
     assert report["location"] == location == report["revisions"][0]["location"], report["location"]
+
+    report = reopen_all(event, chief)
+    assert report["location"] == location, report["location"]
 
     extended = add_last_station(chief, {**entered, "layers": layers, "depth_km": 800, **far_side})
 
