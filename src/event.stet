@@ -170,6 +170,8 @@ pub fn Event.record(edit self, at: Int, look: Look) {
 // The station in position `at` keeps its reading, so the location stands.
 pub fn Event.reopen(edit self, at: Int) {
   require 0 <= at < @stations.size
+  claim identical(@readings(), (old self).readings())
+  claim if (old self).is_up_to_date() { @is_up_to_date() }
 
   @stations[at].reopen()
 }
@@ -339,6 +341,15 @@ pub fn Event.next_station(self, analyst: Str, claimed: [Code]) -> Station? {
   // While a station is unread and free, nobody is told that there's nothing to do.
   claim if result is none {
     every station in @stations { station.looks.size > 0 or claimed.has(station.code) }
+  }
+
+  // Nor is a reopened station kept from someone who could put it right.
+  claim if result is none {
+    every station in @stations {
+      if station.is_reopened and not claimed.has(station.code) {
+        station.looks.any(look => look.analyst == analyst)
+      }
+    }
   }
 
   // Nor is an event left without a location on one other analyst's word.

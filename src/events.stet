@@ -182,6 +182,31 @@ fn reopen(caller: Staff<Text>, request: Request, id: Str, code: Str) -> Response
 }
 
 pub fn save_reopening(edit state: State, id: Str, code: Str) {
+  // Any station that has a look can be reopened, whatever its looks, its fit and its claim.
+  claim succeeds
+    == ((old state).events.row(id) is some(before)
+      and before.stations.any(station => station.code == code and station.looks.size > 0))
+
+  // No claim or other event is touched, and a refusal changes nothing.
+  claim identical(state.claims, (old state).claims)
+  claim state.events.differs_only_at((old state).events, id)
+  claim if fails { identical(state.events, (old state).events) }
+
+  // That station is reopened, and no other. The rest of the event is as it was.
+  claim if succeeds and (old state).events.row(id) is some(before) {
+    state.events.row(id) is some(after)
+      and (after.name, after.setup, after.tolerance)
+        == (before.name, before.setup, before.tolerance)
+      and after.location == before.location
+      and after.revisions == before.revisions
+      and after.stations.size == before.stations.size
+      and every at, was in before.stations {
+        now = after.stations[at]
+        (now.code, now.position, now.looks) == (was.code, was.position, was.looks)
+          and now.is_reopened == (was.is_reopened or was.code == code)
+      }
+  }
+
   var found = error.found(state.events.get(id))
   at = error.found(found.find_station(code))
   found.reopen(at) catch NoLook(_) {
