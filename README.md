@@ -5,8 +5,8 @@ A seismologist enters an event. Analysts claim its stations one at a time, wides
 first, and give each an arrival time or report it unreadable. From the fourth reading on, every answer
 relocates the event on a grid, and readings that fit badly go to another analyst for a second look. So does
 an "unreadable", while the event is *short*: its readings and its stations that have no look yet number
-fewer than four. A seismologist can revise an event's settings later, or add a station whose record came late,
-and its readings are kept.
+fewer than four. A seismologist can revise an event's settings later, add a station whose record came late, or
+reopen a station for another look, and the event's readings are kept.
 
 ## Running it
 
@@ -45,9 +45,10 @@ The first three replies have `"location":null`, and the last has:
 |-|-|-|
 | `POST /events` | seismologist | Enters an event (below) |
 | `GET /events?from=&limit=` | signed in | Lists events, newest first, each with its `location` and `looks_wanted`. Pass a page's `next` as `from` |
-| `GET /events/:id` | signed in | Adds its settings and `revisions`, and each station's direction, `travel_time_s`, `phase`, residual, looks and `status`: `unread`, `claimed`, `read`, `needs_second_look`, `fits_badly` (after two looks) or `unreadable` |
+| `GET /events/:id` | signed in | Adds its settings and `revisions`, and each station's direction, `travel_time_s`, `phase`, residual, looks and `status`: `unread`, `claimed`, `read`, `needs_second_look`, `fits_badly` (after two looks or more) or `unreadable` |
 | `PATCH /events/:id` | seismologist | Revises any of the event's fields but `stations`, relocates it, and replies with its report |
 | `POST /events/:id/stations` | seismologist | Adds one station, by its `code`, `latitude` and `longitude`, and replies with 201 and the event's report |
+| `POST /events/:id/stations/:code/reopen` | seismologist | Asks for one more look at a station, and replies with the event's report. It takes no body, and gives 409 if the station has no look yet |
 | `POST /events/:id/claim` | signed in | Claims the next station, or gives 204 if there's none for you |
 | `GET /claim`, `DELETE /claim` | signed in | Shows your claim, or gives the station back |
 | `POST /events/:id/stations/:code/arrival` | its holder | Takes an `arrival` in RFC 3339, and replies with the new location |
@@ -89,16 +90,36 @@ An added station comes last and is `unread`, and from then on it's like any othe
 location, and isn't a revision. It gets 400 if the event has 200 stations, or one with that code, or one that's less
 than 10 metres away.
 
+## Putting a mistake right
+
+A seismologist or an admin can reopen any station that has a look, as often as it takes:
+
+    curl -s -X POST $event/stations/N/reopen -H "$chief"
+
+The station is then `needs_second_look` until its next answer, however well it fits, and its reading counts meanwhile.
+It's offered in its turn, and only to someone who has no look at it. So if everyone has, it waits for a new member. If
+it's already claimed, that claim's answer ends the wait. The latest look wins, even "unreadable", and the report
+lists them all, oldest first.
+
+- **A wrong arrival, or a wrong "unreadable".** Reopen the station, and have someone else read it.
+- **A station at a mistyped position.** It can't be moved or removed, so set it aside and add it again:
+  1. Reopen it, unless it has no look yet.
+  2. Have whoever is offered it report it unreadable. Tell them so, since the offer doesn't say why it came.
+  3. Add it at the right position under a new code, such as X2 for X, and have that read.
+
+  If the mistyped one has just that one look, it's offered again while the event is short, and needs the same answer.
+  Step 3 is refused if the event has 200 stations, or one within 10 metres of the right position, as when two
+  positions were swapped. Then enter the event again.
+
 ## Limits
 
 - Flat layers suit distances up to several hundred kilometres. Farther stations are accepted, but their times ignore
   the Earth's curve.
 - Depth is still held fixed, with or without layers. To try another, revise the event.
-- A build from before layers and revisions won't open data that uses them.
+- A build from before layers, revisions or reopening won't open data that uses them.
 - Stations that are less than 10 metres apart on the ground are one site, as a seismometer's channels are. An event
   that has two such stations gets 400, with a message that names them, and so does adding the second one later.
-- A station can't be moved or removed, even one that was added by mistake. Report it unreadable, or enter the
-  event again.
+- A station can't be moved or removed, even one that was added by mistake. It can only be set aside, as above.
 - Events that were stored before that rule still open and work, and each of their codes counts as a station. So
   the location of such an event may rest on fewer than four sites.
 - Four readings are too few to show which one is wrong, so such a location can be far out and still fit well.
@@ -117,11 +138,12 @@ Proved of the stored data, whichever route changes it:
 - The location is the best grid point for the readings as they stand, after a revision or an added station too.
   No point has a lower misfit, and none with the same misfit is nearer the rough position.
 - Two events with the same settings, and the same readings in the same order, have the same location and residuals.
-- A station has at most two looks, by different accounts. Nobody can claim a station that they've answered for.
-- A station waits for a second look exactly when it has had one look, which either misses by more than the
-  tolerance, or says "unreadable" while the event is short.
+- No account has two looks at one station. Nobody can claim a station that they've answered for.
+- A station waits for a second look exactly when it's reopened, or has had just one look, which either misses by more
+  than the tolerance, or says "unreadable" while the event is short.
+- Only a station that has a look is reopened. It stays so until it gets another look, and no longer.
 - A station is *available* to an analyst exactly when it has no unexpired claim in that event, and is either unread
-  or waiting for a second look after someone else's first.
+  or waiting for a second look with no look of theirs.
 - A station *covers* its direction exactly when it has an unexpired claim, or a reading that isn't waiting for a
   second look.
 - An analyst who takes a station gets an available one, and no available one is in a wider uncovered arc.
@@ -130,7 +152,7 @@ Proved of the stored data, whichever route changes it:
   Nobody holds two stations.
 - An event is never removed. A station is never removed, and keeps its code, its position and its place in the list.
   An answer is never removed or rewritten.
-- Only a seismologist or an admin enters an event, adds a station or changes an event's settings.
+- Only a seismologist or an admin enters an event, adds or reopens a station, or changes an event's settings.
 - Each change of settings adds one revision, with who made it, when, old values that would undo it, and the location
   as it was reported. Nothing else adds a revision, and none is ever removed or rewritten.
 
@@ -138,6 +160,7 @@ Proved of the functions that today's routes call:
 - An analyst who holds nothing is given a station whenever one is available to them.
 - Say that an event has no location, nobody is at work on it, and a station's only look is one analyst's "unreadable".
   Then any other analyst who holds nothing is given a station.
+- So is an analyst who holds nothing and has no look at a reopened station that nobody is at work on.
 - Claiming again doesn't extend a claim. An analyst whose claim has expired is offered a station afresh.
 - A holder's answer is accepted unless its arrival is in the future, and is stored as it was given, at that station alone.
 - A revision of a stored event is accepted unless it would leave the layers out of order. Telling whether they're in
@@ -145,6 +168,8 @@ Proved of the functions that today's routes call:
 - A stored event takes a late station unless it has 200, or one with that code or at that site. The station comes last,
   with no looks. The earlier stations and their answers, the settings, the location, the revisions, all claims and
   every other event stay as they were. A refusal changes nothing.
+- Any stored station that has a look can be reopened, and no other. That reopens just that station. All answers, the
+  settings, the location, the revisions, all claims and every other event stay as they were. A refusal changes nothing.
 - Through layers, the wave that's chosen is the earliest of the direct wave and those head waves whose critical
   distance has been reached, and a tie is direct. Listing the waves, and working out their times and critical
   distances, is only tested.
@@ -162,7 +187,7 @@ Where the proofs stop:
   claim is in the widest arc, isn't checked again as the server runs. So if a later version locates events
   differently, it has to relocate the stored ones.
 
-Checked on every write as well: the eight named rules in src/state.stet, and that a station has one holder.
+Checked on every write as well: the ten named rules in src/state.stet, and that a station has one holder.
 
 Only tested:
 - The geometry and the median, against textbook formulas. Offers and `gap_deg` are also checked against
@@ -172,15 +197,17 @@ Only tested:
 - That the 10 metres are measured rightly, anywhere on Earth, and that stations which are farther apart are accepted.
 - The order of stations within the widest arc, and the 30 minutes that a claim lasts. A plain model of the queue
   predicts every offer, on two events at once, with networks that are rings, one-sided, in lines or of just
-  four or five stations, while the events are revised and given late stations.
+  four or five stations, while the events are revised, and their stations are added and reopened.
+- That reopening leads back to the right location, after a mistyped position and any mix of wrong answers.
 - That the routes pass on what was sent: an event's settings, with their defaults and limits, the order of its layers,
-  each field of a revision, a late station and an arrival.
+  each field of a revision, a late station, which station to reopen, and an arrival.
   Also that `was` has no field that stayed the same.
 - The numbers and statuses in a report, the JSON, and the accounts. Password resets are tried for every pair of
   roles, and package.stet keeps a route from skipping the library's check that its caller's role is higher.
-- That acknowledged answers, revisions and additions survive crashes, power cuts and full disks, and that simultaneous
-  ones and simultaneous claims don't collide.
+- That acknowledged answers, revisions, additions and reopenings survive crashes, power cuts and full disks, and that
+  simultaneous ones and simultaneous claims don't collide.
 - The largest event, 200 stations on 201 by 201 points. An answer or a revision takes about 0.1 s without layers,
-  0.3 s with eight, and 0.5 s at the worst that was found. Adding a station searches nothing, and takes under 0.02 s.
+  0.3 s with eight, and 0.5 s at the worst that was found. Adding or reopening a station searches nothing, and takes
+  under 0.05 s.
 
-NOTES.md has the open questions and the smaller rules.
+NOTES.md has the smaller rules, and any open questions.
