@@ -3,34 +3,14 @@
 by four analysts at once, with some wrong readings. Then revises it to have the costliest layers,
 reopens every station, adds the 200th station to another such event, kills the server, and reads both
 back."""
-import json, math, os, random, subprocess, time, urllib.request
+import math, random, time
 from concurrent.futures import ThreadPoolExecutor
 from datetime import datetime, timedelta, timezone
 
-PASSWORD = "a long password"
+from served import PASSWORD, call, log_in, start
+
 QUAKE, DEPTH_KM, SPEED = (47.53, -70.21), 18, 6.2
 ORIGIN = datetime(2020, 5, 4, 3, 2, 1, tzinfo=timezone.utc)
-
-
-def start():
-    settings = dict(os.environ, ADMIN_NAME="chief", ADMIN_PASSWORD=PASSWORD)
-    server = subprocess.Popen([os.environ["PROGRAM"]], env=settings, stdout=subprocess.PIPE)
-    assert server.stdout.readline(), "the server didn't start"
-    return server
-
-
-def call(method, path, token=None, body=None):
-    headers = {"Content-Type": "application/json"}
-    if token:
-        headers["Authorization"] = "Bearer " + token
-    data = None if body is None else json.dumps(body).encode()
-    request = urllib.request.Request(os.environ["URL"] + path, data, headers, method=method)
-    with urllib.request.urlopen(request, timeout=60) as reply:
-        return json.loads(reply.read() or "null")
-
-
-def log_in(name):
-    return call("POST", "/login", body={"name": name, "password": PASSWORD})["token"]
 
 
 def angle_from_quake(place):

@@ -1,0 +1,25 @@
+"""Starts the built server and calls it, for the scripts in this folder."""
+import json, os, subprocess, urllib.request
+
+PASSWORD = "a long password"
+
+
+def start():
+    settings = dict(os.environ, ADMIN_NAME="chief", ADMIN_PASSWORD=PASSWORD)
+    server = subprocess.Popen([os.environ["PROGRAM"]], env=settings, stdout=subprocess.PIPE)
+    assert server.stdout.readline(), "the server didn't start"
+    return server
+
+
+def call(method, path, token=None, body=None):
+    headers = {"Content-Type": "application/json"}
+    if token:
+        headers["Authorization"] = "Bearer " + token
+    data = None if body is None else json.dumps(body).encode()
+    request = urllib.request.Request(os.environ["URL"] + path, data, headers, method=method)
+    with urllib.request.urlopen(request, timeout=60) as reply:
+        return json.loads(reply.read() or "null")
+
+
+def log_in(name):
+    return call("POST", "/login", body={"name": name, "password": PASSWORD})["token"]
