@@ -4,9 +4,13 @@ import json, os, subprocess, urllib.request
 PASSWORD = "a long password"
 
 
-def start():
-    settings = dict(os.environ, ADMIN_NAME="chief", ADMIN_PASSWORD=PASSWORD)
-    server = subprocess.Popen([os.environ["PROGRAM"]], env=settings, stdout=subprocess.PIPE)
+def launch(**more):
+    settings = dict(os.environ, ADMIN_NAME="chief", ADMIN_PASSWORD=PASSWORD, **more)
+    return subprocess.Popen([os.environ["PROGRAM"]], env=settings, stdout=subprocess.PIPE)
+
+
+def start(**more):
+    server = launch(**more)
     assert server.stdout.readline(), "the server didn't start"
     return server
 
