@@ -1,8 +1,11 @@
 #!/usr/bin/env python3
-"""Backs the built server's data up and restores it, by running the commands in README.md."""
+"""Backs the built server's data up and restores it, by running the commands in README.md. Then
+checks what README.md says about data that goes missing."""
 import os, re, shutil, subprocess
 from contextlib import contextmanager
 from pathlib import Path
+from urllib.error import HTTPError
+from urllib.request import urlopen
 
 from served import PASSWORD, call, launch, log_in, start
 
@@ -34,6 +37,14 @@ def running(**settings):
         server.wait(10)
 
 
+def count_events():
+    return len(call("GET", "/events", log_in("chief"))["events"])
+
+
+def files_in(folder):
+    return {file.name: file.read_bytes() for file in Path(folder).iterdir()}
+
+
 def refuses_to_start():
     server = launch(DATA_THERE="1")
     try:
@@ -59,3 +70,49 @@ assert refuses_to_start()
 assert follow("Restoring")
 with running(DATA_THERE="1"):
     assert call("GET", event, ann) == report
+    call("POST", "/events", chief, EXAMPLE)
+
+whole, newer = BACKUP.read_bytes(), files_in("data")
+assert not follow("Backing up") and BACKUP.read_bytes() == whole, "a backup was overwritten"
+
+# A backup that's cut short anywhere, or doesn't match its checksum, is refused and the data is kept.
+cut_short = [whole[:size] for size in [*range(0, len(whole), len(whole) // 100), len(whole) - 1]]
+mismatched = whole[:-8] + bytes([whole[-8] ^ 1]) + whole[-7:]
+for damaged in cut_short + [mismatched]:
+    BACKUP.write_bytes(damaged)
+    assert not follow("Restoring") and files_in("data") == newer, len(damaged)
+
+# A whole one replaces newer data and isn't mixed with it, and what it replaces is kept.
+BACKUP.write_bytes(whole)
+assert follow("Restoring")
+with running(DATA_THERE="1"):
+    assert count_events() == 1 and call("GET", event, ann) == report
+assert [files_in(folder) for folder in Path().glob("data.old.*")] == [newer]
+
+# The data has passwords' hashes in it, so other users of the machine can read neither copy.
+assert all(path.stat().st_mode & 0o077 == 0 for path in [BACKUP, Path("data")])
+
+# The health check doesn't notice that the folder has gone, and a plain restart begins afresh.
+with running():
+    os.rename("data", "moved")
+    try:
+        call("POST", "/events", chief, EXAMPLE)
+        assert False, "a write was acknowledged with no folder to keep it in"
+    except HTTPError as refusal:
+        assert refusal.code == 503
+    assert urlopen(os.environ["URL"] + "/healthz", timeout=60).read() == b"ok"
+
+BACKUP.unlink()
+assert not follow("Backing up"), "nothing was there to back up"
+with running() as server:
+    assert count_events() == 0
+    chief = log_in("chief")
+    for _ in range(40):
+        call("POST", "/events", chief, EXAMPLE)
+    server.kill()
+
+# After a crash, DATA_THERE doesn't notice a journal that's cut short.
+journal = max(Path("data").glob("state.[01]"), key=lambda file: file.stat().st_size)
+os.truncate(journal, len(journal.read_bytes().rstrip(b"\0")) // 2)
+with running(DATA_THERE="1"):
+    assert 0 < count_events() < 40
