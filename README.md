@@ -13,8 +13,8 @@ reopen a station for another look, and the event's readings are kept.
     stet build
     ADMIN_NAME=chief ADMIN_PASSWORD='a long password' tmp/main
 
-That makes the first account, listens on 127.0.0.1:8080 (`HOST`, `PORT`) and saves in data/ (`DATA`).
-In another shell:
+That makes the first account, listens on 127.0.0.1:8080 (`HOST`, `PORT`) and saves in data/ (`DATA`). Before you
+rely on it, read "Keeping the data" below. In another shell:
 
     url=http://127.0.0.1:8080
     field() { python3 -c "import json, sys; print(json.load(sys.stdin)['$1'])"; }
@@ -111,6 +111,41 @@ lists them all, oldest first.
   Step 3 is refused if the event has 200 stations, or one within 10 metres of the right position, as when two
   positions were swapped. Then enter the event again.
 
+## Keeping the data
+
+The data folder is the only copy, and it can go missing without warning:
+- `GET /healthz` only says that the server is up. It says "ok" even while nothing can be saved, as when the folder has
+  been moved away and writes get 503. So watch for writes that get 503 or 507 too.
+- A server that starts without its folder, or with a mistyped `DATA`, begins an empty store.
+- A copy whose journal (`state.0` or `state.1`) is cut short can open with only its older data. So copy the folder only
+  while the server is stopped, and never move or replace it under a running one, which can lose acknowledged writes.
+
+Set `DATA_THERE=1` on every start but the first. The server then won't start, and exits with 2, unless the folder
+already has a store. It doesn't check that the store is complete, or that it's the latest.
+
+If you set `DATA`, use that folder in place of `data` below.
+
+### Backing up
+
+Stop the server with Ctrl-C or SIGTERM, and wait for it to exit. Set `backup` to the name of a new file, as in
+`backup=~/picks-$(date +%F-%H%M).tar.gz`, and run this. It won't overwrite an earlier backup.
+
+    (umask 077 && set -C && tar -czf - -C data . > "$backup") && gzip -t "$backup"
+
+If that prints no error, start the server again with `DATA_THERE=1`, and copy the file to another machine. Keep it
+private, since it has the accounts.
+
+### Restoring
+
+Stop the server in the same way, set `backup` to the file's name, and run this. It refuses a backup that's cut short or
+damaged. Otherwise it puts the backup in place of the whole folder, and keeps any that was there as data.old.*.
+
+    gzip -t "$backup" && new=$(mktemp -d data.new.XXXXXX) && tar -xzf "$backup" -C "$new" &&
+      if [ -e data ]; then mv data "$(mktemp -u data.old.XXXXXX)"; fi && mv "$new" data
+
+Then start the server with `DATA_THERE=1`. Everything is as it was at the backup, including passwords, sessions and who
+is disabled, so make any later changes to those again.
+
 ## Limits
 
 - Flat layers suit distances up to several hundred kilometres. Farther stations are accepted, but their times ignore
@@ -206,6 +241,7 @@ Only tested:
   roles, and package.stet keeps a route from skipping the library's check that its caller's role is higher.
 - That acknowledged answers, revisions, additions and reopenings survive crashes, power cuts and full disks, and that
   simultaneous ones and simultaneous claims don't collide.
+- Backing up and restoring, by running the commands above on the built server.
 - The largest event, 200 stations on 201 by 201 points. An answer or a revision takes about 0.1 s without layers,
   0.3 s with eight, and 0.5 s at the worst that was found. Adding or reopening a station searches nothing, and takes
   under 0.05 s.
