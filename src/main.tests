@@ -1577,6 +1577,71 @@ test "no mistake in a position or an answer spoils an event for good" (
   })
 }
 
+// Sends a write twice under a key of its own, and says what the repeat got.
+fn repeated(by: TestClient, method: Str, path: Str, body: Str = "") -> Text {
+  keyed = by.with_header("idempotency-key", "{method}{path}")
+  (first, second) = (keyed.call(method, path, body), keyed.call(method, path, body))
+  expect first.status() is 200..=204
+  if (second.status(), second.body) == (first.status(), first.body) { return "its first reply" }
+  if second.status() == 200 { "a new reply" } else { "{second.status()} {second.text_at("error")}" }
+}
+
+test "each route's repeat gets what README.md says" with scenarios {
+  with_server(() => {
+    (ann, chief, event) = (hire("ann"), log_in("chief"), enter_example())
+    for (by, method, path, body) in [
+      (chief, "POST", "/events", event_json()),
+      (chief, "PATCH", event, `{"depth_km":5}`),
+      (chief, "POST", "{event}/stations", stations_json([late_x])),
+      (chief, "PUT", "/members/ann/access", `{"enabled":true}`),
+      (chief, "POST", "{event}/claim", ""),
+      (chief, "DELETE", "/claim", ""),
+      (ann, "POST", "{event}/claim", ""),
+      (ann, "POST", "{event}/stations/N/unreadable", ""),
+      (chief, "POST", "{event}/stations/N/reopen", ""),
+    ] {
+      expect repeated(by, method, path, body) == "its first reply"
+    }
+
+    arrival = "{event}/stations/{claim_next(ann, event)}/arrival"
+    expect repeated(ann, "POST", arrival, `{"arrival":"2026-03-01T08:00:09Z"}`) == "its first reply"
+
+    new_password = `{"password":"bo password"}`
+    expect repeated(chief, "POST", "/members", member_json("bo", :analyst)) == "409 already_done"
+    expect repeated(chief, "PUT", "/members/bo/password", new_password) == "409 already_done"
+
+    login = `{"name":"bo","password":"bo password"}`
+    expect repeated(anonymous(), "POST", "/login", login) == "a new reply"
+
+    change = `{"old_password":"ann password","password":"only ann knows"}`
+    expect repeated(ann, "POST", "/password", change) == "401 bad_key"
+    expect try_log_in("ann", "only ann knows").status() == 200
+    expect repeated(chief, "POST", "/logout") == "401 bad_key"
+  })
+}
+
+test "a key outlasts its session, but not a day, and a refusal doesn't use it up" with scenarios {
+  with_server(() => {
+    (ann, bo, event) = (hire("ann"), hire("bo"), enter_example())
+    chief = log_in("chief").with_header("idempotency-key", "k")
+    expect reopen(chief, event, "N").status() == 409
+    work_through(ann, event, ["N"])
+    first = reopen(chief, event, "N")
+    expect first.status() == 200 and reopen(chief, event, "S").text_at("error") == "key_reused"
+
+    // The repeat doesn't reopen what has since been answered.
+    work_through(bo, event, ["N"])
+    expect chief.post("/logout", "").status() == 204 and reopen(chief, event, "N").status() == 401
+    move_clock(23h)
+    again = log_in("chief").with_header("idempotency-key", "k")
+    expect reopen(again, event, "N").body == first.body and status_of(ann, event, "N") == "read"
+
+    move_clock(1h)
+    expect statuses_in(reopen(again, event, "N"))[0] == "needs_second_look"
+    expect status_of(ann, event, "N") == "needs_second_look"
+  })
+}
+
 test "events are listed newest first, a page at a time" with scenarios {
   with_server(() => {
     (chief, older, newer) = (log_in("chief"), enter_event(), enter_event())

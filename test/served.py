@@ -15,8 +15,10 @@ def start(**more):
     return server
 
 
-def call(method, path, token=None, body=None):
+def call(method, path, token=None, body=None, key=None):
     headers = {"Content-Type": "application/json"}
+    if key:
+        headers["Idempotency-Key"] = key
     if token:
         headers["Authorization"] = "Bearer " + token
     data = None if body is None else json.dumps(body).encode()
