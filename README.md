@@ -57,10 +57,9 @@ The first three replies have `"location":null`, and the last has:
 | `PUT /members/:name/access` | a higher role | Takes `enabled`, true or false |
 | `PUT /members/:name/password` | a higher role | Takes a new `password`, and ends the member's sessions. It's the same account afterwards |
 | `POST /login`, `/logout`, `/password` | | Log in with `name` and `password`. Change it with `old_password` and `password` |
-| `GET /healthz` | anyone | Says whether the server is up |
+| `GET /healthz` | anyone | Says whether the server is up, and not whether it can save |
 
-A write that repeats an `Idempotency-Key` header within a day gets its first reply, unless it has a password
-in it. Errors are JSON, with `error` and `message`.
+Errors are JSON, with `error` and `message`.
 
 | An event's field | Allowed | Default |
 |-|-|-|
@@ -89,6 +88,23 @@ of the fields that changed) and `location` (as it was reported just before, or n
 An added station comes last and is `unread`, and from then on it's like any other. Adding it doesn't move the
 location, and isn't a revision. It gets 400 if the event has 200 stations, or one with that code, or one that's less
 than 10 metres away.
+
+## Repeating a write
+
+Give each write an `Idempotency-Key` header of its own. If its reply is lost, send the same request under the same key.
+The write is done just once, and the repeat gets the first reply, with these exceptions:
+
+| When | The repeat gets | What to do |
+|-|-|-|
+| The first reply was over 1 MiB, as an event's report is after some thousands of revisions. Once the server's memory is half full, that limit is 2,000 bytes | 409 `already_done` | It was done, so don't send it under a new key. Read the result with `GET /events/:id`, or find a new event with `GET /events` |
+| It's `POST /members` or `PUT /members/:name/password`, whose replies are never kept | 409 `already_done` | Nothing, since it was done |
+| It's `POST /logout`, which ended the token's session | 401 `bad_key` | Nothing, since you're logged out |
+| It's `POST /password`, which ended the token's session too | 401 `bad_key` | Log in with the new password. If that's refused, the change wasn't made |
+| Your session has ended in another way | 401 `bad_key` | Log in again, and repeat the write under the same key |
+| It's `POST /login` | A new session | Use the new token |
+| The first try was refused, so nothing was saved | A fresh try | Go by the new reply |
+| A day has passed, so the key is forgotten | A fresh try, which may do the write again | Read the event or the list before you send it |
+| The key was used for a different request | 409 `key_reused`, or `already_done` if that one had a password | This one wasn't done, so send it under a new key |
 
 ## Putting a mistake right
 
@@ -241,6 +257,7 @@ Only tested:
   roles, and package.stet keeps a route from skipping the library's check that its caller's role is higher.
 - That acknowledged answers, revisions, additions and reopenings survive crashes, power cuts and full disks, and that
   simultaneous ones and simultaneous claims don't collide.
+- What a repeated write gets, on each route and on both sides of 1 MiB. The 2,000 bytes are the store's own figure.
 - Backing up and restoring, by running the commands above on the built server.
 - The largest event, 200 stations on 201 by 201 points. An answer or a revision takes about 0.1 s without layers,
   0.3 s with eight, and 0.5 s at the worst that was found. Adding or reopening a station searches nothing, and takes
