@@ -104,7 +104,7 @@ The write is done just once, and the repeat gets the first reply, with these exc
 | It's `POST /login` | A new session | Use the new token |
 | The first try was refused, so nothing was saved | A fresh try | Go by the new reply |
 | A day has passed, so the key is forgotten | A fresh try, which may do the write again | Read the event or the list before you send it |
-| The key was used for a different request | 409 `key_reused`, or `already_done` if that one had a password | This one wasn't done, so send it under a new key |
+| The key was used for a different request | 409 `key_reused`. But bodies with a password aren't compared, so a second one to the same path gets `already_done` | This one wasn't done, so send it under a new key |
 
 ## Putting a mistake right
 
@@ -194,7 +194,7 @@ Proved of the stored data, whichever route changes it:
   than the tolerance, or says "unreadable" while the event is short.
 - Only a station that has a look is reopened. It stays so until it gets another look, and no longer.
 - A station is *available* to an analyst exactly when it has no unexpired claim in that event, and is either unread
-  or waiting for a second look with no look of theirs.
+  or waiting for a second look, and they haven't answered for it.
 - A station *covers* its direction exactly when it has an unexpired claim, or a reading that isn't waiting for a
   second look.
 - An analyst who takes a station gets an available one, and no available one is in a wider uncovered arc.
@@ -211,7 +211,7 @@ Proved of the functions that today's routes call:
 - An analyst who holds nothing is given a station whenever one is available to them.
 - Say that an event has no location, nobody is at work on it, and a station's only look is one analyst's "unreadable".
   Then any other analyst who holds nothing is given a station.
-- So is an analyst who holds nothing and has no look at a reopened station that nobody is at work on.
+- While nobody is at work on a reopened station, any analyst who has no look at it and holds nothing is given a station.
 - Claiming again doesn't extend a claim. An analyst whose claim has expired is offered a station afresh.
 - A holder's answer is accepted unless its arrival is in the future, and is stored as it was given, at that station alone.
 - A revision of a stored event is accepted unless it would leave the layers out of order. Telling whether they're in
@@ -249,7 +249,7 @@ Only tested:
 - The order of stations within the widest arc, and the 30 minutes that a claim lasts. A plain model of the queue
   predicts every offer, on two events at once, with networks that are rings, one-sided, in lines or of just
   four or five stations, while the events are revised, and their stations are added and reopened.
-- That reopening leads back to the right location, after a mistyped position and any mix of wrong answers.
+- That reopening leads back to the right location, after random mistyped positions and wrong answers.
 - That the routes pass on what was sent: an event's settings, with their defaults and limits, the order of its layers,
   each field of a revision, a late station, which station to reopen, and an arrival.
   Also that `was` has no field that stayed the same.

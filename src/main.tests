@@ -1610,6 +1610,11 @@ test "each route's repeat gets what README.md says" with scenarios {
     expect repeated(chief, "POST", "/members", member_json("bo", :analyst)) == "409 already_done"
     expect repeated(chief, "PUT", "/members/bo/password", new_password) == "409 already_done"
 
+    // Another account under the same key looks like a repeat, and isn't added.
+    same_key = chief.with_header("idempotency-key", "POST/members")
+    expect same_key.post("/members", member_json("cy", :analyst)).text_at("error") == "already_done"
+    expect try_log_in("cy", "cy password").status() == 401
+
     login = `{"name":"bo","password":"bo password"}`
     expect repeated(anonymous(), "POST", "/login", login) == "a new reply"
 
