@@ -8,25 +8,9 @@ import server/scenarios {
 }
 import ./earth { Latitude, Longitude, Position }
 import ./samples
+import ./scenes/helpers/people { hire, log_in, member_json, reset, try_log_in, with_server }
+import ./scenes/helpers/plans { in_a_line, station_at }
 import ./station { Code, Station }
-
-fn with_server(scene: fn()) {
-  scenarios.run(main, settings: ["ADMIN_NAME=chief", "ADMIN_PASSWORD=chief password"], scene)
-}
-
-fn log_in(name: Str) -> TestClient {
-  as_user(name)
-    .with_login(anonymous().post("/login", "name={name}&password={name}+password", :form))
-}
-
-fn member_json(name: Str, role: Role) -> Text {
-  json.object().put("name", name).put("password", "{name} password").put("role", role.name).finish()
-}
-
-fn hire(name: Str, role: Role = :analyst) -> TestClient {
-  expect log_in("chief").post("/members", member_json(name, role)).status() == 201
-  log_in(name)
-}
 
 fn stations_json(stations: [Station]) -> Text {
   objects = stations.map(station => {
@@ -78,40 +62,6 @@ test "an event is saved once for each idempotency key, and survives a crash" wit
   })
 }
 
-test "an event that makes no sense is refused, and the reply names the field" with scenarios {
-  with_server(() => {
-    chief = log_in("chief")
-    for (field, body) in [
-      ("stations", event_json(3)),
-      ("stations", event_json().replace(`"NE"`, `"SW"`)),
-      ("stations[0].code", event_json().replace(`"NE"`, `"sw"`)),
-      ("stations[0].code", event_json().replace(`"NE"`, `".."`)),
-      ("stations[0].latitude", event_json().replace("46.5", "96.5")),
-      ("wave_speed_km_s", event_json().replace(`_s":6`, `_s":0`)),
-      ("wave_speed_km_s", event_json().replace(`_s":6`, `_s":6000`)),
-    ] {
-      reply = chief.post("/events", body)
-      expect reply.status() == 400 and reply.text_at("field") == field
-    }
-
-    expect anonymous().post("/events", event_json()).status() == 401
-    expect chief.post("/events", event_json(4)).status() == 201
-  })
-}
-
-test "an event may have 200 stations, and no more" with scenarios {
-  with_server(() => {
-    (count, status) = each((200, 201), (201, 400))
-    stations = List.filled_by(count, at => station_at("S{at}", 45.0 + F64(at) / 100.0, -75.0))
-    body = event_json(0).replace("[]", "[{stations_json(stations)}]")
-    expect log_in("chief").post("/events", body).status() == status
-  })
-}
-
-fn station_at(code: Code, latitude: Latitude, longitude: Longitude) -> Station {
-  Station(code, Position { latitude, longitude })
-}
-
 // The stations of the example in README.md: E, S, N and W.
 fn the_four() -> List<Station> { samples.stations[1..5] }
 
@@ -119,27 +69,6 @@ fn the_four() -> List<Station> { samples.stations[1..5] }
 fn post_stations(stations: [Station]) -> Reply {
   settings = `{"rough_latitude":46,"rough_longitude":-75,"wave_speed_km_s":6,`
   log_in("chief").post("/events", settings + `"stations":[` + stations_json(stations) + "]}")
-}
-
-test "an event with two stations at one site is refused, and the reply names both" with scenarios {
-  with_server(() => {
-    channels =
-      ["HHZ", "HHN", "HHE", "HH1"][..].map(it => station_at("CN.OTT..{it}", 45.3942, -75.7167))
-    for (stations, named) in [
-      (channels, "CN.OTT..HHZ and CN.OTT..HHN"),
-      (the_four() + [station_at("N2", 46.40008, -75.0)], "N and N2"),  // 8.9 m apart
-      (the_four() + [station_at("A", 52.0, 180.0), station_at("B", 52.0, -180.0)], "A and B"),
-      ([station_at("A", 90.0, 10.0)] + the_four() + [station_at("B", 90.0, -62.0)], "A and B"),
-    ] {
-      reply = post_stations(stations)
-      expect reply.status() == 400 and reply.text_at("field") == "stations"
-      expect reply.text_at("message")
-        == "stations: the stations {named} are less than 10 metres apart"
-    }
-
-    expect log_in("chief").get("/events").int_at("events.size") == 0
-    expect post_stations(the_four() + [station_at("N2", 46.4001, -75.0)]).status() == 201  // 11.1 m
-  })
 }
 
 test "only a seismologist enters events and adds accounts, and none above their own role"
@@ -465,14 +394,6 @@ test "an unreadable waits only while its event is short, but a claimed second lo
   })
 }
 
-fn reset(by: TestClient, name: Str, password: Str = "a new password") -> Reply {
-  by.put("/members/{name}/password", json.object().put("password", password).finish())
-}
-
-fn try_log_in(name: Str, password: Str) -> Reply {
-  anonymous().post("/login", json.object().put("name", name).put("password", password).finish())
-}
-
 test "after a password reset it's the same account, with its looks and its claim" with scenarios {
   with_server(() => {
     (ann, sam, event) = (hire("ann"), hire("sam", :seismologist), enter_stations(the_four()))
@@ -678,68 +599,6 @@ fn event_json_with(fields: [(Str, Str)], stations: [Station] = samples.stations)
   for (name, value) in fields { values[name] = value }
   members = values.map((name, value) => "\"{name}\":{value},").join("")
   "\{{members}\"stations\":[{stations_json(stations)}]}"
-}
-
-test "an event gets the settings that were sent, or else the defaults in README.md" with scenarios {
-  with_server(() => {
-    chief = log_in("chief")
-    defaults = [
-      ("name", `""`),
-      ("depth_km", "10"),
-      ("layers", "[]"),
-      ("grid_spacing_km", "1"),
-      ("grid_steps", "100"),
-      ("tolerance_s", "1.000"),
-    ]
-
-    plain = chief.post("/events", event_json_with([]))
-    for (name, value) in defaults { expect plain.json_at(name) == value }
-
-    sent = [
-      ("name", `"Ottawa"`),
-      ("rough_latitude", "45.5"),
-      ("rough_longitude", "-74.5"),
-      ("wave_speed_km_s", "3.5"),
-      ("depth_km", "18"),
-      ("layers", `[{"top_km":0.5,"speed_km_s":6},{"top_km":36,"speed_km_s":8.2}]`),
-      ("grid_spacing_km", "0.25"),
-      ("grid_steps", "7"),
-      ("tolerance_s", "0.125"),
-    ]
-
-    created = chief.post("/events", event_json_with(sent))
-    for (name, value) in sent { expect created.json_at(name) == value }
-    expect chief.get("/events/" + created.text_at("id")).body == created.body
-  })
-}
-
-test "each setting is accepted up to the limits in README.md, and no further" with scenarios {
-  with_server(() => {
-    chief = log_in("chief")
-    for (name, allowed, refused) in [
-      ("rough_latitude", ["-90", "90"], ["-90.01", "90.01"]),
-      ("rough_longitude", ["-180", "180"], ["-180.01", "180.01"]),
-      ("wave_speed_km_s", ["0.1", "20"], ["0.099", "20.01"]),
-      ("depth_km", ["0", "800"], ["-0.01", "800.01"]),
-      ("grid_spacing_km", ["0.01", "10"], ["0.009", "10.01"]),
-      ("grid_steps", ["1", "100"], ["0", "101"]),
-      ("tolerance_s", ["0.001", "3600"], ["0", "3600.001"]),
-    ] {
-      for value in allowed {
-        expect chief.post("/events", event_json_with([(name, value)])).status() == 201
-      }
-
-      for value in refused {
-        reply = chief.post("/events", event_json_with([(name, value)]))
-        expect reply.status() == 400 and reply.text_at("field") == name
-      }
-    }
-
-    for (size, status) in [(200, 201), (201, 400)] {
-      named = event_json_with([("name", json.quote("n".repeat(size)))])
-      expect chief.post("/events", named).status() == status
-    }
-  })
 }
 
 test "the tolerance that was sent decides whether a reading gets a second look" with scenarios {
@@ -1244,13 +1103,9 @@ test "a late station at a site that the event has is refused, and the reply name
   })
 }
 
-fn in_a_line(count: Size) -> List<Station> {
-  List.filled_by(count, at => station_at("S{at}", 44.0 + F64(at) / 100.0, -76.5))
-}
-
 test "a 200th station can be added, and no more" with scenarios {
   with_server(() => {
-    (sam, event) = (hire("sam", :seismologist), enter_stations(in_a_line(199)))
+    (sam, event) = (hire("sam", :seismologist), enter_stations(in_a_line(199).stations))
     expect add(sam, event, late_x).status() == 201
     refusal = add(sam, event, late_y)
     expect refusal.status() == 400
@@ -1265,7 +1120,7 @@ test "of two additions that race for a code, a site or the last place, one gets 
       each((4, Station("X", late_y.position)), (4, Station("Y", late_x.position)), (199, late_y))
 
     (people, stations) = ([hire("sam", :seismologist), log_in("chief")], [late_x, rival])
-    event = enter_stations(in_a_line(count))
+    event = enter_stations(in_a_line(count).stations)
     replies = simulate(only: [], () => tasks.map_index(2, i => add(people[i], event, stations[i])))
     expect replies[..].map(reply => reply.status()).sorted() == [201, 400]
 
@@ -1644,17 +1499,6 @@ test "a key outlasts its session, but not a day, and a refusal doesn't use it up
     move_clock(1h)
     expect statuses_in(reopen(again, event, "N"))[0] == "needs_second_look"
     expect status_of(ann, event, "N") == "needs_second_look"
-  })
-}
-
-test "events are listed newest first, a page at a time" with scenarios {
-  with_server(() => {
-    (chief, older, newer) = (log_in("chief"), enter_event(), enter_event())
-    first = chief.get("/events?limit=1")
-    second = chief.get("/events?limit=1&from=" + first.text_at("next"))
-    expect [first, second].map(page => "/events/" + page.text_at("events.0.id")) == [newer, older]
-    expect second.json_at("next") == "null"
-    expect chief.get("/events/unknown").status() == 404
   })
 }
 

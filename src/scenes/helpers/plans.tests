@@ -1,0 +1,88 @@
+// The events that scenes enter. Start from one of the plans below, vary it with `setting` and
+// `with_stations`, and pass it to `enter`, or to `post_event` if it may be refused.
+import json
+import server/scenarios { Reply, TestClient }
+import /src/earth { Latitude, Longitude, Position }
+import /src/samples
+import /src/station { Code, Station }
+import ./people { log_in }
+
+// An event that hasn't been entered yet.
+pub data Plan {
+  stations: List<Station>,
+  arrivals: Map<Text, Moment>,  // the true ones, by code, for stations that may be added later too
+  settings: Map<Text, Text> =  // Each value is JSON. These three are the least that has to be sent.
+    Map.of_pairs([("rough_latitude", "46"), ("rough_longitude", "-75"), ("wave_speed_km_s", "6")]),
+}
+
+pub fn Plan.setting(take self, name: Str, value: Str) -> Plan {
+  @settings[name] = value
+  self
+}
+
+pub fn Plan.with_stations(self, stations: [Station]) -> Plan { Plan { ..self, stations } }
+
+// The body of `POST /events`.
+pub fn Plan.json(self) -> Text {
+  members = @settings.map((name, value) => "\"{name}\":{value},").join("")
+  "\{{members}\"stations\":[{@stations.map(station_json).join(",")}]}"
+}
+
+pub fn station_json(station: Station) -> Text {
+  json.object()
+    .put("code", station.code)
+    .put("latitude", station.position.latitude)
+    .put("longitude", station.position.longitude)
+    .finish()
+}
+
+pub fn station_at(code: Code, latitude: Latitude, longitude: Longitude) -> Station {
+  Station(code, Position { latitude, longitude })
+}
+
+// Takes milliseconds after 2026-03-01T08:00:00Z.
+fn arrivals_after_eight(delays: [(Str, Int)]) -> Map<Text, Moment> {
+  eight = Moment.from_seconds(1_772_352_000)
+  Map.of(delays, ((code, ms)) => (Text(code), eight + Duration.from_ms(ms)))
+}
+
+// The example in README.md. One analyst is offered N, S, W and E, in that order.
+pub fn the_four() -> Plan {
+  Plan {
+    stations: [
+      station_at("N", 46.4, -75.0),
+      station_at("E", 46.0, -74.0),
+      station_at("S", 45.4, -75.0),
+      station_at("W", 46.0, -75.8),
+    ],
+    arrivals: arrivals_after_eight([("N", 8_330), ("E", 11_840), ("S", 10_640), ("W", 11_610)]),
+  }
+}
+
+// The first few of the stations in src/samples.tests, which are NE, E, S, N, W, SW, SE and NW. Its
+// grid is small, so it's quick to locate.
+pub fn the_ring(station_count: Size = 8) -> Plan {
+  plan = Plan {
+    stations: samples.stations.first_items(station_count),
+    arrivals: Map.of(samples.stations, it => (Text(it.code), samples.arrival_at(it.position))),
+  }
+
+  plan.setting("grid_steps", "20")
+}
+
+// Any number of stations, a kilometre apart. They have no arrivals.
+pub fn in_a_line(count: Size) -> Plan {
+  stations = List.filled_by(count, at => station_at("S{at}", 44.0 + F64(at) / 100.0, -76.5))
+  Plan { stations, arrivals: Map() }
+}
+
+// An event that the server has.
+pub data Entered { path: Text, arrivals: Map<Text, Moment> = Map() }
+
+pub fn post_event(by: TestClient, plan: Plan) -> Reply { by.post("/events", plan.json()) }
+
+// The admin enters it, unless someone else is named.
+pub fn enter(plan: Plan, by: TestClient? = none) -> Entered {
+  created = post_event(by else log_in("chief"), plan)
+  Entered { path: "/events/" + created.text_at("id"), arrivals: plan.arrivals }
+}
