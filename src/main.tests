@@ -117,140 +117,6 @@ test "an analyst can replace the password that they were given" with scenarios {
   })
 }
 
-test "an analyst holds one station at a time, across all events" with scenarios {
-  with_server(() => {
-    (ann, first, second) = (hire("ann"), enter_event(), enter_event())
-    expect ann.get("/claim").status() == 404
-    expect ann.post("/events/unknown/claim", "").status() == 404
-    expect claim_next(ann, first) == "N" and claim_next(ann, first) == "N"
-    expect ann.get("/claim").text_at("station") == "N"
-    expect ann.post("{second}/claim", "").text_at("error") == "already_holding"
-    expect claim_next(hire("bo"), second) == "N"
-
-    expect ann.delete("/claim").status() == 204 and ann.delete("/claim").status() == 404
-    expect claim_next(ann, second) == "S"
-    expect claim_next(hire("cy"), first) == "N"
-  })
-}
-
-test "a claim outlasts a crash, and can be taken over after 30 minutes" with scenarios {
-  with_server(() => {
-    (ann, bo, cy, event) = (hire("ann"), hire("bo"), hire("cy"), enter_event())
-    expect claim_next(ann, event) == "N"
-    kill()
-    start([])
-
-    move_clock(29m)
-    expect claim_next(bo, event) == "S" and bo.delete("/claim").status() == 204
-    move_clock(1m)
-    expect claim_next(cy, event) == "N"
-    expect ann.get("/claim").status() == 404
-  })
-}
-
-test "a claim's reply says when it expires, and claiming again doesn't extend it" with scenarios {
-  with_server(() => {
-    (ann, event) = (hire("ann"), enter_event())
-    offer = ann.post("{event}/claim", "")
-    expect offer.is_time_near("expires_at", 30m) and offer.json_at("is_second_look") == "false"
-    expect "/events/" + offer.text_at("event_id") == event
-
-    move_clock(29m)
-    expect ann.post("{event}/claim", "").body == offer.body and ann.get("/claim").body == offer.body
-
-    move_clock(1m)
-    expect ann.get(event).text_at("stations.3.status") == "unread"
-    expect ann.post("{event}/claim", "").is_time_near("expires_at", 30m)
-  })
-}
-
-test "analysts who claim at the same time get different stations, while they last" with scenarios {
-  with_server(() => {
-    (analysts, event) = (["ann", "bo", "cy", "di", "ed"].map(name => hire(name)), enter_event(4))
-    replies =
-      simulate(only: [], () => tasks.map_index(5, i => analysts[i].post("{event}/claim", "")))
-    given = replies.filter(reply => reply.status() == 200).map(reply => reply.text_at("station"))
-    expect given.sorted() == ["E", "N", "NE", "S"]
-    expect replies.count(reply => reply.status() == 204) == 1
-  })
-}
-
-test "an answer needs a claim, and ends it" with scenarios {
-  with_server(() => {
-    (ann, bo, event) = (hire("ann"), hire("bo"), enter_event())
-    expect pick(ann, event, "N").text_at("error") == "not_holding"
-    expect claim_next(ann, event) == "N"
-    expect pick(bo, event, "N").status() == 409 and pick(ann, event, "S").status() == 409
-    expect pick(ann, enter_event(), "N").status() == 409
-    expect ann.post("{event}/stations/XYZ/unreadable", "").status() == 404
-
-    expect pick(ann, event, "N").status() == 200
-    expect pick(ann, event, "N").status() == 409
-    expect claim_next(ann, event) == "S"
-    expect ann.post("{event}/stations/S/unreadable", "").status() == 200
-    expect claim_next(ann, event) == "SW"
-  })
-}
-
-test "an impossible arrival is refused, and the claim is kept" with scenarios {
-  with_server(() => {
-    (ann, event) = (hire("ann"), enter_event())
-    expect claim_next(ann, event) == "N"
-    for time in ["2027-03-01T10:00:00Z", "0001-01-01T00:00:00Z", "2027-03-01T08:00:07", "noon"] {
-      reply = ann.post("{event}/stations/N/arrival", json.object().put("arrival", time).finish())
-      expect reply.status() == 400 and reply.text_at("field") == "arrival"
-    }
-
-    expect pick(ann, event, "N").status() == 200
-  })
-}
-
-test "an arrival may be as early as 1900, however badly it fits" with scenarios {
-  with_server(() => {
-    (ann, event) = (hire("ann"), enter_event())
-    for _ in 0..3 { _ = pick(ann, event, claim_next(ann, event)) }
-    path = "{event}/stations/{claim_next(ann, event)}/arrival"
-    expect ann.post(path, `{"arrival":"1899-12-31T23:59:59.999Z"}`).status() == 400
-    expect ann.post(path, `{"arrival":"1899-12-31T19:00:00-05:00"}`).status() == 200
-    expect ann.get(event).text_at("stations.1.status") == "needs_second_look"
-  })
-}
-
-test "disabling an account doesn't free its claim, which expires as usual" with scenarios {
-  with_server(() => {
-    (ann, bo, event) = (hire("ann"), hire("bo"), enter_event())
-    expect claim_next(ann, event) == "N"
-    expect log_in("chief").put("/members/ann/access", `{"enabled":false}`).status() == 204
-    expect pick(ann, event, "N").status() == 401 and claim_next(bo, event) == "S"
-    move_clock(30m)
-    expect claim_next(bo, event) == "N"
-  })
-}
-
-test "a late answer counts, unless the station has been taken over" with scenarios {
-  with_server(() => {
-    (ann, bo, cy, event) = (hire("ann"), hire("bo"), hire("cy"), enter_event())
-    expect claim_next(ann, event) == "N" and claim_next(bo, event) == "S"
-    move_clock(1h)
-    expect claim_next(cy, event) == "N"
-    expect pick(ann, event, "N").status() == 409
-    expect pick(bo, event, "S").status() == 200 and pick(cy, event, "N").status() == 200
-  })
-}
-
-test "when a late answer races a takeover, only one of them gets the station" with scenarios {
-  with_server(() => {
-    (ann, bo, event) = (hire("ann"), hire("bo"), enter_event())
-    expect claim_next(ann, event) == "N"
-    move_clock(1h)
-    outcome = simulate(only: [], () => {
-      tasks.all(() => pick(ann, event, "N").status(), () => claim_next(bo, event))
-    })
-
-    expect outcome == (200, "S") or outcome == (409, "N")
-  })
-}
-
 // Reads all eight stations, and is three seconds late at N.
 fn misread_north(analyst: TestClient, event: Str) {
   for _ in samples.stations {
@@ -1499,36 +1365,6 @@ test "a key outlasts its session, but not a day, and a refusal doesn't use it up
     move_clock(1h)
     expect statuses_in(reopen(again, event, "N"))[0] == "needs_second_look"
     expect status_of(ann, event, "N") == "needs_second_look"
-  })
-}
-
-// This runs many times, each with a different fault: a crash, a power loss, a full disk or a failed
-// sync. The two answers are the third and the fourth, so the later one has to see the earlier.
-test "whatever fails, an acknowledged answer is kept and a retry doesn't count twice"
-    with scenarios {
-  with_server(() => {
-    (ann, bo, event) = (hire("ann"), hire("bo"), enter_event())
-    for _ in 0..2 { _ = pick(ann, event, claim_next(ann, event)) }
-    analysts = [ann, bo].map(analyst => analyst.with_header("idempotency-key", "k"))
-    codes = [ann, bo].map(analyst => claim_next(analyst, event))
-    replies = simulate(() => tasks.map_index(2, i => pick(analysts[i], event, codes[i])))
-
-    // A call that was cut off has no status, so this matches on how it ended.
-    for i, reply in replies {
-      at = samples.stations.find_where(it => it.code == codes[i]) else panic("no such station")
-      if reply.end is :status(200) {
-        expect ann.get(event).int_at("stations.{at}.looks.size") == 1
-      }
-    }
-
-    for i in 0..2 { expect pick(analysts[i], event, codes[i]).status() == 200 }
-    before = ann.get(event)
-    expect before.int_at("location.station_count") == 4 and before.int_at("looks_wanted") == 4
-    expect not before.contains("claimed")
-
-    power_loss()
-    start([])
-    expect ann.get(event).body == before.body
   })
 }
 

@@ -2,7 +2,9 @@
 import json
 import server/scenarios { anonymous }
 import ./helpers/people { log_in, with_server }
-import ./helpers/plans { enter, in_a_line, post_event, station_at, the_four, the_ring }
+import ./helpers/plans {
+  enter, in_a_line, post_event, station_at, the_four, the_ring, unknown_event,
+}
 
 with scenarios
 
@@ -129,6 +131,6 @@ test "events are listed newest first, a page at a time" {
     expect [first, second].map(page => "/events/" + page.text_at("events.0.id"))
       == [newer.path, older.path]
     expect second.json_at("next") == "null"
-    expect chief.get("/events/unknown").status() == 404
+    expect chief.get(unknown_event.path).status() == 404
   })
 }

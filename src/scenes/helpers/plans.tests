@@ -79,6 +79,8 @@ pub fn in_a_line(count: Size) -> Plan {
 // An event that the server has.
 pub data Entered { path: Text, arrivals: Map<Text, Moment> = Map() }
 
+pub const unknown_event = Entered { path: "/events/unknown" }
+
 pub fn post_event(by: TestClient, plan: Plan) -> Reply { by.post("/events", plan.json()) }
 
 // The admin enters it, unless someone else is named.
