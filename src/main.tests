@@ -62,62 +62,10 @@ test "an event is saved once for each idempotency key, and survives a crash" wit
   })
 }
 
-// The stations of the example in README.md: E, S, N and W.
-fn the_four() -> List<Station> { samples.stations[1..5] }
-
 // Sends an event that has these stations, and the example's rough position and speed.
 fn post_stations(stations: [Station]) -> Reply {
   settings = `{"rough_latitude":46,"rough_longitude":-75,"wave_speed_km_s":6,`
   log_in("chief").post("/events", settings + `"stations":[` + stations_json(stations) + "]}")
-}
-
-// Reads all eight stations, and is three seconds late at N.
-fn misread_north(analyst: TestClient, event: Str) {
-  for _ in samples.stations {
-    code = claim_next(analyst, event)
-    expect pick(analyst, event, code, if code == "N" { 3s } else { 0s }).status() == 200
-  }
-}
-
-test "a second look goes to a different analyst" with scenarios {
-  with_server(() => {
-    (ann, bo, event) = (hire("ann"), hire("bo"), enter_event())
-    misread_north(ann, event)
-    expect ann.post("{event}/claim", "").status() == 204
-
-    offer = bo.post("{event}/claim", "")
-    expect offer.text_at("station") == "N" and offer.json_at("is_second_look") == "true"
-    expect pick(ann, event, "N").status() == 409 and pick(bo, event, "N").status() == 200
-    expect hire("cy").post("{event}/claim", "").status() == 204
-  })
-}
-
-test "of those who race for a second look, one gets it, and not its first reader" with scenarios {
-  with_server(() => {
-    (analysts, event) = (["ann", "bo", "cy"].map(name => hire(name)), enter_event())
-    misread_north(analysts[0], event)
-    statuses = simulate(only: [], () => {
-      tasks.map_index(3, i => analysts[i].post("{event}/claim", "").status())
-    })
-
-    expect statuses == [204, 200, 204] or statuses == [204, 204, 200]
-  })
-}
-
-test "a second look that's under way is accepted, even if the reading has come to fit"
-    with scenarios {
-  with_server(() => {
-    (ann, bo, event) = (hire("ann"), hire("bo"), enter_event())
-    for error in [5s, 0s, 0s, 0s] { _ = pick(ann, event, claim_next(ann, event), error) }
-
-    // Her bad reading of N has got W blamed, until she reads the rest.
-    expect ann.get(event).text_at("stations.4.status") == "needs_second_look"
-    expect claim_next(bo, event) == "W"
-    for _ in 0..4 { _ = pick(ann, event, claim_next(ann, event)) }
-    expect ann.get(event).int_at("looks_wanted") == 1
-    expect pick(bo, event, "W").status() == 200
-    expect ann.get(event).int_at("stations.4.looks.size") == 2
-  })
 }
 
 // Returns the event's path.
@@ -165,154 +113,11 @@ fn place_in(reply: Reply) -> List<Text> {
   ["latitude", "longitude", "station_count"][..].map(name => reply.json_at("location.{name}"))
 }
 
-test "when an unreadable leaves an event short, another analyst has the last word" with scenarios {
-  with_server(() => {
-    (ann, bo, cy, event) = (hire("ann"), hire("bo"), hire("cy"), enter_stations(the_four()))
-    expect give_up_on(ann, event, "N").int_at("looks_wanted") == 4
-    expect status_of(ann, event, "N") == "needs_second_look"
-    expect ann.get(event).int_at("looks_wanted") == 4
-
-    work_through(ann, event, ["W", "E", "S"])
-    expect ann.get(event).json_at("location") == "null"
-    expect ann.post("{event}/claim", "").status() == 204
-
-    offer = bo.post("{event}/claim", "")
-    expect offer.text_at("station") == "N" and offer.json_at("is_second_look") == "true"
-    if each(true, false) {
-      expect place_in(give(bo, event, "N")) == ["45.96399", "-74.90944", "4"]
-    } else {
-      expect give_up_on(bo, event, "N").json_at("location") == "null"
-      expect status_of(ann, event, "N") == "unreadable"
-    }
-
-    expect ann.get(event).int_at("looks_wanted") == 0
-    expect cy.post("{event}/claim", "").status() == 204
-  })
-}
-
-test "an unreadable waits only while its event is short, but a claimed second look is accepted"
-    with scenarios {
-  with_server(() => {
-    (ann, bo, cy) = (hire("ann"), hire("bo"), hire("cy"))
-    event = enter_stations(the_four() + [station_at("X", 45.3, -74.0)])
-    expect give_up_on(ann, event, "N").int_at("looks_wanted") == 4
-    expect status_of(ann, event, "N") == "unreadable"
-    expect give_up_on(ann, event, "W").int_at("looks_wanted") == 5
-    for code in ["N", "W"] { expect status_of(ann, event, code) == "needs_second_look" }
-
-    work_through(ann, event, ["S", "E", "X"])
-    expect claim_next(bo, event) == "W" and claim_next(cy, event) == "N"
-    expect place_in(give(bo, event, "W")) == ["45.96399", "-74.90944", "4"]
-    if each(true, false) {
-      expect give(cy, event, "N").int_at("location.station_count") == 5
-    } else {
-      expect cy.delete("/claim").status() == 204 and status_of(ann, event, "N") == "unreadable"
-    }
-
-    expect ann.get(event).int_at("looks_wanted") == 0
-    expect cy.post("{event}/claim", "").status() == 204
-  })
-}
-
-test "the location is reported from the fourth reading on" with scenarios {
-  with_server(() => {
-    (ann, event) = (hire("ann"), enter_event())
-    for count in 1..=8 {
-      reply = pick(ann, event, claim_next(ann, event))
-      location = reply.json_at("location")
-      expect reply.int_at("looks_wanted") == 8 - count
-      expect if count < 4 {
-        location == "null"
-      } else {
-        reply.int_at("location.station_count") == count
-      }
-
-      expect ann.get(event).json_at("location") == location
-      expect ann.get("/events").json_at("events.0.location") == location
-    }
-  })
-}
-
-test "an event's report follows a station through both of its looks" with scenarios {
-  with_server(() => {
-    (ann, bo, event) = (hire("ann"), hire("bo"), enter_event())
-    expect ann.get(event).text_at("stations.3.status") == "unread"
-    misread_north(ann, event)
-    expect ann.get(event).text_at("stations.3.status") == "needs_second_look"
-    expect claim_next(bo, event) == "N" and ann.get(event).text_at("stations.3.status") == "claimed"
-
-    (error, status) = each((0s, "read"), (-3s, "fits_badly"))
-    expect pick(bo, event, "N", error).int_at("looks_wanted") == 0
-    shown = ann.get(event)
-    expect shown.text_at("stations.3.status") == status
-    expect shown.text_at("stations.3.looks.0.analyst") == "ann"
-    expect shown.text_at("stations.3.looks.1.analyst") == "bo"
-    expect shown.text_at("stations.3.arrival") == shown.text_at("stations.3.looks.1.arrival")
-    expect shown.int_at("location.station_count") == 8
-  })
-}
-
 // A station's direction, distance and residual, as they're written in a report.
 fn figures(shown: Reply, at: Int) -> List<Text> {
   ["azimuth_deg", "distance_km", "residual_s"][..].map(
     name => shown.json_at("stations.{at}.{name}")
   )
-}
-
-// The numbers were worked out apart from this program, by spherical trigonometry.
-test "a report gives each station's direction, distance and residual" with scenarios {
-  with_server(() => {
-    (ann, bo, event) = (hire("ann"), hire("bo"), enter_event())
-    (north_east, north, west) = (0, 3, 4)
-    unlocated = ann.get(event)
-    expect figures(unlocated, north_east) == ["43.8", "77.383", "null"]
-    expect figures(unlocated, north) == ["0.0", "44.478", "null"]
-
-    // The location is 7 km east and 4 km south of the rough position. A late reading is positive.
-    misread_north(ann, event)
-    located = ann.get(event)
-    expect figures(located, north_east) == ["38.0", "75.827", "-0.005"]
-    expect figures(located, north) == ["351.8", "48.981", "2.998"]
-    expect figures(located, west) == ["273.7", "68.928", "0.004"]
-
-    expect claim_next(bo, event) == "N" and pick(bo, event, "N", -3s).status() == 200
-    expect figures(ann.get(event), north) == ["351.8", "48.981", "-2.999"]
-  })
-}
-
-test "a station at the rough position has no direction until the location moves off it"
-    with scenarios {
-  with_server(() => {
-    entered = event_json_with([("rough_latitude", "46.4"), ("grid_steps", "60")])  // at N
-    (ann, event) =
-      (hire("ann"), "/events/" + log_in("chief").post("/events", entered).text_at("id"))
-    expect figures(ann.get(event), 3) == ["null", "0.000", "null"]
-
-    for _ in samples.stations {
-      expect pick(ann, event, claim_next(ann, event)).status() == 200
-    }
-
-    expect ann.get(event).json_at("stations.3.azimuth_deg") == "351.8"
-  })
-}
-
-test "a report gives each look as it was sent, and no residual without a reading" with scenarios {
-  with_server(() => {
-    (ann, bo, event) = (hire("ann"), hire("bo"), enter_event())
-    misread_north(ann, event)
-    move_clock(1h)
-    expect claim_next(bo, event) == "N"
-    expect bo.post("{event}/stations/N/unreadable", "").int_at("location.station_count") == 7
-
-    shown = ann.get(event)
-    fields = ["code", "latitude", "longitude", "arrival", "residual_s", "looks.1.arrival"]
-    expect fields.map(name => shown.json_at("stations.3.{name}"))
-      == [`"N"`, "46.4", "-75", "null", "null", "null"]
-    expect shown.text_at("stations.3.looks.0.arrival")
-      == "{samples.arrival_at(samples.stations[3].position) + 3s}"
-    expect shown.is_time_near("stations.3.looks.0.answered_at", -1h)
-    expect shown.is_time_near("stations.3.looks.1.answered_at", 0s)
-  })
 }
 
 // An event with the least that has to be sent, and then these fields.
@@ -322,43 +127,6 @@ fn event_json_with(fields: [(Str, Str)], stations: [Station] = samples.stations)
   for (name, value) in fields { values[name] = value }
   members = values.map((name, value) => "\"{name}\":{value},").join("")
   "\{{members}\"stations\":[{stations_json(stations)}]}"
-}
-
-test "the tolerance that was sent decides whether a reading gets a second look" with scenarios {
-  with_server(() => {
-    (ann, bo) = (hire("ann"), hire("bo"))
-    (tolerance, is_doubted) = each(("2.997", true), ("2.998", false))
-    entered = event_json_with([("grid_steps", "20"), ("tolerance_s", tolerance)])
-    event = "/events/" + log_in("chief").post("/events", entered).text_at("id")
-    misread_north(ann, event)
-    expect ann.get(event).json_at("stations.3.residual_s") == "2.998"
-    expect bo.post("{event}/claim", "").status() == if is_doubted { 200 } else { 204 }
-  })
-}
-
-// The places were found apart from this program. The quake is 7 km east and 4 km south.
-test "the grid, the depth and the speed that were sent decide the location" with scenarios {
-  with_server(() => {
-    (name, value, latitude, longitude) = each(
-      ("grid_spacing_km", "1", "45.96399", "-74.90944"),
-      ("grid_spacing_km", "5", "45.95502", "-74.93532"),  // 5 km east and 5 km south
-      ("grid_steps", "3", "45.97301", "-74.96118"),       // 3 km east and 3 km south
-      ("depth_km", "40", "45.95500", "-74.90945"),
-      ("wave_speed_km_s", "5", "45.97298", "-74.90942"),
-    )
-
-    entered = event_json_with([("grid_steps", "20"), (name, value)])
-    (ann, event) =
-      (hire("ann"), "/events/" + log_in("chief").post("/events", entered).text_at("id"))
-    for _ in samples.stations {
-      expect pick(ann, event, claim_next(ann, event)).status() == 200
-    }
-
-    shown = ann.get(event)
-    expect shown.json_at("location.latitude") == latitude
-    expect shown.json_at("location.longitude") == longitude
-    expect shown.json_at("location.depth_km") == shown.json_at("depth_km")
-  })
 }
 
 // Seven stations out to 300 km, and when a quake's waves reached them through `mantle`.

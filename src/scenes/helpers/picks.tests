@@ -46,3 +46,11 @@ pub fn read_any(analyst: TestClient, event: Entered, count: Size) {
     expect pick(analyst, event, claim_next(analyst, event)).status() == 200
   }
 }
+
+// Reads all eight stations of the ring, and is three seconds late at N.
+pub fn misread_north(analyst: TestClient, event: Entered) {
+  for _ in 0..8 {
+    code = claim_next(analyst, event)
+    expect pick(analyst, event, code, if code == "N" { 3s } else { 0s }).status() == 200
+  }
+}

@@ -46,6 +46,9 @@ fn arrivals_after_eight(delays: [(Str, Int)]) -> Map<Text, Moment> {
   Map.of(delays, ((code, ms)) => (Text(code), eight + Duration.from_ms(ms)))
 }
 
+// Stations that the four don't have, for adding late.
+pub const station_x = station_at("X", 45.3, -74.0)
+
 // The example in README.md. One analyst is offered N, S, W and E, in that order.
 pub fn the_four() -> Plan {
   Plan {
@@ -55,9 +58,17 @@ pub fn the_four() -> Plan {
       station_at("S", 45.4, -75.0),
       station_at("W", 46.0, -75.8),
     ],
-    arrivals: arrivals_after_eight([("N", 8_330), ("E", 11_840), ("S", 10_640), ("W", 11_610)]),
+    arrivals: arrivals_after_eight([
+      ("N", 8_330),
+      ("E", 11_840),
+      ("S", 10_640),
+      ("W", 11_610),
+      ("X", 17_100),
+    ]),
   }
 }
+
+pub fn the_five() -> Plan { the_four().with_stations(the_four().stations + [station_x]) }
 
 // The first few of the stations in src/samples.tests, which are NE, E, S, N, W, SW, SE and NW. Its
 // grid is small, so it's quick to locate.

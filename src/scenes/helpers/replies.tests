@@ -13,3 +13,19 @@ pub fn station_in(report: Reply, code: Str) -> Reply {
 }
 
 pub fn status_in(report: Reply, code: Str) -> Text { station_in(report, code).text_at("status") }
+
+// A station's direction, distance and residual, as they're written.
+pub fn figures_in(report: Reply, code: Str) -> List<Text> {
+  station = station_in(report, code)
+  ["azimuth_deg", "distance_km", "residual_s"][..].map(name => station.json_at(name))
+}
+
+// The location, and how many stations it rests on. An answer's reply has these too.
+pub fn place_in(reply: Reply) -> List<Text> {
+  ["latitude", "longitude", "station_count"][..].map(name => reply.json_at("location.{name}"))
+}
+
+// What `place_in` gives when the four or the five have been read rightly.
+pub fn the_right_place(station_count: Int) -> List<Text> {
+  ["45.96399", "-74.90944", "{station_count}"]
+}
