@@ -8,6 +8,7 @@ import server/scenarios {
 }
 import ./earth { Latitude, Longitude, Position }
 import ./samples
+import ./scenes/helpers/layer_json { bad_layers, good_layers, mantle }
 import ./scenes/helpers/people { hire, log_in, member_json, reset, try_log_in, with_server }
 import ./scenes/helpers/plans { in_a_line, station_at }
 import ./station { Code, Station }
@@ -140,14 +141,6 @@ const the_seven: List<(Code, Latitude, Longitude, Text)> = [
   ("F", 43.8, -74.5, "36.15"),
 ]
 
-const mantle = `[{"top_km":36,"speed_km_s":8.2}]`
-
-fn layers_json(layers: [(F64, F64)]) -> Text {
-  objects =
-    layers.map(((top, speed)) => json.object().put("top_km", top).put("speed_km_s", speed).finish())
-  "[" + objects.join(",") + "]"
-}
-
 fn seven_stations() -> List<Station> {
   the_seven.map(((code, latitude, longitude, _)) => station_at(code, latitude, longitude))
 }
@@ -186,78 +179,6 @@ fn travel_in(reply: Reply, at: Int) -> Text {
   phase = reply.text_at("stations.{at}.phase")
   expect phase is "direct" | "head"
   reply.json_at("stations.{at}.travel_time_s") + if phase == "head" { " h" } else { "" }
-}
-
-// Two times are a millisecond below the ticket's, which allows 3. Worked out apart from this
-// program, they're 40.508458 and 10.545499.
-test "before any answer, travel times and phases are from the rough position" with scenarios {
-  with_server(() => {
-    four = layers_json([(1.0, 6.0), (6.0, 6.7), (30.0, 7.1), (45.0, 7.75)])
-    for (speed, layers, depth, expected) in [
-      ("6.2", "[]", "10", ["1.613", "8.236", "12.553", "48.395"]),
-      ("6.2", mantle, "10", ["1.613", "8.242", "12.562", "43.147 h"]),
-      ("6.2", mantle, "0", ["0.000", "8.083", "12.458", "44.203 h"]),
-      ("6.2", mantle, "35", ["5.645", "9.859", "13.325 h", "40.508 h"]),
-      ("6.2", mantle, "36", ["5.806", "9.912 h", "13.220 h", "40.403 h"]),
-      ("6.2", mantle, "50", ["7.514", "10.545", "13.522", "40.449"]),
-      ("5", four, "3", ["0.533", "8.206 h", "12.255 h", "45.020 h"]),
-      ("5", four, "35", ["5.320", "9.256", "12.793", "42.620 h"]),
-    ] {
-      shown = post_seven([("wave_speed_km_s", speed), ("layers", layers), ("depth_km", depth)])
-      for i, at in [0, 1, 2, 4] { expect travel_in(shown, at) == expected[i] }  // O, A, B and D
-    }
-  })
-}
-
-test "with the mantle, near and distant stations all fit" with scenarios {
-  with_server(() => {
-    (ann, event) = (hire("ann"), enter_seven([("layers", mantle)]))
-    read_seven(ann, event)
-    shown = ann.get(event)
-    expect fit_in(shown) == ["45.96399", "-74.90944", "0.002"]
-    expect shown.int_at("location.station_count") == 7 and shown.int_at("looks_wanted") == 0
-    expect statuses_in(shown).all(status => status == "read")
-    expect travel_in(shown, 0) == "2.072" and travel_in(shown, 4) == "43.299 h"
-    expect shown.json_at("revisions") == "[]"
-  })
-}
-
-fn good_layers(count: Size) -> Text {
-  layers_json(List.filled_by(count, at => (F64(10 + at), F64(7 + at))))
-}
-
-// Values of `layers` that are refused under a surface speed of 6.2.
-fn bad_layers() -> List<Text> {
-  [
-    layers_json([(0.0, 8.2)]),
-    layers_json([(801.0, 8.2)]),
-    layers_json([(36.0, 6.2)]),
-    layers_json([(36.0, 20.1)]),
-    layers_json([(36.0, 7.0), (36.0, 8.2)]),
-    layers_json([(36.0, 7.0), (20.0, 8.2)]),
-    layers_json([(20.0, 8.2), (36.0, 7.0)]),
-    layers_json([(20.0, 7.0), (30.0, 8.2), (36.0, 8.2)]),
-    good_layers(9),
-    `[{"top_km":36}]`,
-    `[{"top_km":36,"speed_km_s":8.2,"density":3}]`,
-    `{"top_km":36,"speed_km_s":8.2}`,
-    "[null]",
-    "null",
-  ]
-}
-
-test "an event has up to eight layers, each deeper and faster than the one overhead"
-    with scenarios {
-  with_server(() => {
-    for layers in bad_layers() {
-      reply = post_seven([("layers", layers)])
-      expect reply.status() == 400 and reply.text_at("field").starts_with("layers")
-    }
-
-    for layers in [layers_json([(800.0, 20.0)]), good_layers(8)] {
-      expect post_seven([("layers", layers)]).status() == 201
-    }
-  })
 }
 
 test "a revision relocates the event, and leaves its answers and claims alone" with scenarios {

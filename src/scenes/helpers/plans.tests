@@ -81,6 +81,26 @@ pub fn the_ring(station_count: Size = 8) -> Plan {
   plan.setting("grid_steps", "20")
 }
 
+// Stations out to 300 km. Their arrivals came through `mantle`, which the plan doesn't set.
+pub fn the_seven() -> Plan {
+  rows: List<(Code, Latitude, Longitude, Int)> = [
+    ("O", 46.0, -75.0, 2_070),
+    ("A", 46.4, -75.3, 9_340),
+    ("B", 46.0, -74.0, 11_470),
+    ("C", 45.3, -75.6, 14_810),
+    ("D", 48.5, -73.5, 43_300),
+    ("E", 45.0, -71.5, 41_490),
+    ("F", 43.8, -74.5, 36_150),
+  ]
+
+  plan = Plan {
+    stations: rows.map(((code, latitude, longitude, _)) => station_at(code, latitude, longitude)),
+    arrivals: arrivals_after_eight(rows.map(row => (row.0[..], row.3))),
+  }
+
+  plan.setting("wave_speed_km_s", "6.2")
+}
+
 // Any number of stations, a kilometre apart. They have no arrivals.
 pub fn in_a_line(count: Size) -> Plan {
   stations = List.filled_by(count, at => station_at("S{at}", 44.0 + F64(at) / 100.0, -76.5))

@@ -14,6 +14,20 @@ pub fn station_in(report: Reply, code: Str) -> Reply {
 
 pub fn status_in(report: Reply, code: Str) -> Text { station_in(report, code).text_at("status") }
 
+// Every station's status, as in "read: N S W; unread: E".
+pub fn statuses_in(report: Reply) -> Text {
+  groups = codes_in(report).group_by(code => status_in(report, code))
+  groups.map((status, codes) => "{status}: {codes.join(" ")}").join("; ")
+}
+
+// A station's travel time, with an h after it if that's a head wave's.
+pub fn travel_in(report: Reply, code: Str) -> Text {
+  station = station_in(report, code)
+  phase = station.text_at("phase")
+  expect phase is "direct" | "head"
+  station.json_at("travel_time_s") + if phase == "head" { " h" } else { "" }
+}
+
 // A station's direction, distance and residual, as they're written.
 pub fn figures_in(report: Reply, code: Str) -> List<Text> {
   station = station_in(report, code)
@@ -28,4 +42,9 @@ pub fn place_in(reply: Reply) -> List<Text> {
 // What `place_in` gives when the four or the five have been read rightly.
 pub fn the_right_place(station_count: Int) -> List<Text> {
   ["45.96399", "-74.90944", "{station_count}"]
+}
+
+// The location, and its misfit.
+pub fn fit_in(report: Reply) -> List<Text> {
+  ["latitude", "longitude", "misfit_s"][..].map(name => report.json_at("location.{name}"))
 }
