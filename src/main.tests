@@ -130,46 +130,6 @@ fn event_json_with(fields: [(Str, Str)], stations: [Station] = samples.stations)
   "\{{members}\"stations\":[{stations_json(stations)}]}"
 }
 
-// Seven stations out to 300 km, and when a quake's waves reached them through `mantle`.
-const the_seven: List<(Code, Latitude, Longitude, Text)> = [
-  ("O", 46.0, -75.0, "02.07"),
-  ("A", 46.4, -75.3, "09.34"),
-  ("B", 46.0, -74.0, "11.47"),
-  ("C", 45.3, -75.6, "14.81"),
-  ("D", 48.5, -73.5, "43.30"),
-  ("E", 45.0, -71.5, "41.49"),
-  ("F", 43.8, -74.5, "36.15"),
-]
-
-fn seven_stations() -> List<Station> {
-  the_seven.map(((code, latitude, longitude, _)) => station_at(code, latitude, longitude))
-}
-
-fn post_seven(fields: [(Str, Str)]) -> Reply {
-  log_in("chief")
-    .post("/events", event_json_with([("wave_speed_km_s", "6.2")][..] + fields, seven_stations()))
-}
-
-// Returns the event's path.
-fn enter_seven(fields: [(Str, Str)]) -> Text { "/events/" + post_seven(fields).text_at("id") }
-
-// Claims one of the seven, gives its arrival, and returns its code.
-fn read_one(analyst: TestClient, event: Str) -> Text {
-  code = claim_next(analyst, event)
-  (_, _, _, seconds) = the_seven.first_where(it => it.0 == code) else panic("no such station")
-  arrival = json.object().put("arrival", "2026-03-01T08:00:{seconds}Z").finish()
-  expect analyst.post("{event}/stations/{code}/arrival", arrival).status() == 200
-  code
-}
-
-fn read_seven(analyst: TestClient, event: Str) {
-  for _ in the_seven { _ = read_one(analyst, event) }
-}
-
-fn fit_in(reply: Reply, location: Str = "location") -> List<Text> {
-  ["latitude", "longitude", "misfit_s"][..].map(name => reply.json_at("{location}.{name}"))
-}
-
 fn statuses_in(reply: Reply) -> List<Text> {
   List.filled_by(reply.int_at("stations.size"), at => reply.text_at("stations.{at}.status"))
 }
@@ -181,77 +141,6 @@ fn travel_in(reply: Reply, at: Int) -> Text {
   reply.json_at("stations.{at}.travel_time_s") + if phase == "head" { " h" } else { "" }
 }
 
-test "a revision relocates the event, and leaves its answers and claims alone" with scenarios {
-  with_server(() => {
-    (ann, bo, sam, event) = (hire("ann"), hire("bo"), hire("sam", :seismologist), enter_seven([]))
-    read_seven(ann, event)
-    plain = ann.get(event)
-    expect fit_in(plain) == ["45.96361", "-74.68950", "1.231"]
-    expect statuses_in(plain)
-      == ["read", "read", "needs_second_look", "read", "needs_second_look", "read", "read"]
-
-    offer = bo.post("{event}/claim", "")
-    move_clock(10m)
-    layered = sam.patch(event, `{"layers":` + mantle + "}")
-    expect layered.status() == 200 and layered.body == ann.get(event).body
-    expect fit_in(layered) == ["45.96399", "-74.90944", "0.002"]
-    expect statuses_in(layered) == ["read", "read", "read", "read", "claimed", "read", "read"]
-    expect layered.int_at("looks_wanted") == 0 and layered.int_at("revisions.size") == 1
-    expect layered.text_at("revisions.0.by") == "sam" and layered.is_time_near("revisions.0.at", 0s)
-    expect layered.json_at("revisions.0.was") == `{"layers":[]}`
-    expect layered.json_at("revisions.0.location") == plain.json_at("location")
-    expect bo.get("/claim").body == offer.body and read_one(bo, event) == "D"
-
-    // D's second look stands, so only B waits.
-    undone = sam.patch(event, `{"layers":[]}`)
-    expect fit_in(undone) == fit_in(plain) and undone.int_at("looks_wanted") == 1
-    expect statuses_in(undone)
-      == ["read", "read", "needs_second_look", "read", "fits_badly", "read", "read"]
-    expect undone.int_at("stations.4.looks.size") == 2 and undone.int_at("revisions.size") == 2
-    expect undone.json_at("revisions.0") == layered.json_at("revisions.0")
-    expect undone.json_at("revisions.1.was") == `{"layers":` + mantle + "}"
-    expect ann.post("{event}/claim", "").status() == 204 and claim_next(bo, event) == "B"
-
-    before = ann.get(event)
-    power_loss()
-    start([])
-    expect ann.get(event).body == before.body
-  })
-}
-
-test "a revision keeps the fields that it leaves out, and notes just those that change"
-    with scenarios {
-  with_server(() => {
-    (ann, sam) = (hire("ann"), hire("sam", :seismologist))
-    event = enter_seven([("layers", mantle), ("grid_steps", "5")])
-    read_seven(ann, event)
-    expect place_in(ann.get(event)) == ["45.96401", "-74.93531", "7"]
-    expect ann.get(event).json_at("location.is_on_grid_edge") == "true"
-
-    changes = `{"rough_longitude":-74.9,"depth_km":10}`
-    moved = sam.patch(event, changes)
-    expect place_in(moved) == ["45.96403", "-74.91294", "7"]
-    expect moved.json_at("location.is_on_grid_edge") == "false"
-    expect moved.int_at("grid_steps") == 5 and moved.json_at("layers") == mantle
-    expect moved.json_at("revisions.0.was") == `{"rough_longitude":-75}`
-    for body in [changes, "\{}", `{"layers":` + mantle + `,"tolerance_s":1.0}`] {
-      again = sam.patch(event, body)
-      expect again.status() == 200 and again.body == moved.body
-    }
-  })
-}
-
-test "an event can be revised before it has a location" with scenarios {
-  with_server(() => {
-    (ann, sam, event) = (hire("ann"), hire("sam", :seismologist), enter_seven([("layers", mantle)]))
-    for code in ["A", "F", "B"] { expect read_one(ann, event) == code }
-    deep = sam.patch(event, `{"depth_km":50,"name":"Deep"}`)
-    expect deep.json_at("location") == "null" and deep.json_at("revisions.0.location") == "null"
-    expect deep.json_at("revisions.0.was") == `{"name":"","depth_km":10}`
-    expect travel_in(deep, 0) == "7.514" and ann.get("/events").text_at("events.0.name") == "Deep"
-  })
-}
-
 // A report without what depends on when the event was entered, picked and revised.
 fn outcome_in(reply: Reply) -> json.Tree {
   var shown = json.decode<json.Tree>(reply.body)
@@ -260,96 +149,12 @@ fn outcome_in(reply: Reply) -> json.Tree {
   shown
 }
 
-test "revising any field gives the event that entering it would have" with scenarios {
-  with_server(() => {
-    (ann, chief) = (hire("ann"), log_in("chief"))
-    (name, value) = each(
-      ("name", `"Ottawa"`),
-      ("rough_latitude", "45.9"),
-      ("rough_longitude", "-74.5"),
-      ("depth_km", "40"),
-      ("wave_speed_km_s", "5.5"),
-      ("layers", `[{"top_km":20,"speed_km_s":7}]`),
-      ("grid_spacing_km", "0.25"),
-      ("grid_steps", "3"),
-      ("tolerance_s", "0.001"),
-    )
-
-    first = [("layers", mantle), ("grid_steps", "20")][..]
-    (revised, entered) = (enter_seven(first), enter_seven(first + [(name, value)]))
-    for event in [revised, entered] { read_seven(ann, event) }
-    before = ann.get(revised)
-    after = chief.patch(revised, "\{\"{name}\":{value}}")
-    expect outcome_in(after) == outcome_in(ann.get(entered)) and after.json_at(name) == value
-    expect after.json_at("revisions.0.was") == "\{\"{name}\":{before.json_at(name)}}"
-  })
-}
-
-test "a refused revision changes nothing, and bad settings get what entering them would"
-    with scenarios {
-  with_server(() => {
-    (ann, sam, event) = (hire("ann"), hire("sam", :seismologist), enter_seven([("layers", mantle)]))
-    read_seven(ann, event)
-    before = ann.get(event)
-    bad_fields: List<(Text, Text)> = [
-      ("wave_speed_km_s", "8.2"),
-      ("grid_steps", "0"),
-      ("tolerance_s", "0"),
-      ("rough_latitude", "91"),
-    ]
-    for (name, value) in bad_fields + bad_layers().map(it => (Text("layers"), it)) {
-      refusal = sam.patch(event, "\{\"depth_km\":5,\"{name}\":{value}}")
-      expect refusal.status() == 400
-      expect refusal.body == post_seven([("layers", mantle), (name, value)]).body
-    }
-
-    for name, _ in json.parse(before.body).root().entries() {
-      expect sam.patch(event, "\{\"{name}\":null}").status() == 400
-    }
-
-    same_stations = "\{\"stations\":[{stations_json(seven_stations())}]}"
-    for body in [same_stations, "null", "[]", ""] { expect sam.patch(event, body).status() == 400 }
-    expect ann.patch(event, `{"depth_km":5}`).status() == 403
-    expect sam.patch("/events/unknown", `{"depth_km":5}`).status() == 404
-    expect ann.get(event).body == before.body
-    expect sam.patch(event, `{"wave_speed_km_s":8.2,"layers":[]}`).status() == 200
-  })
-}
-
 fn revise_or_pick(people: [TestClient], turn: Int, event: Str, code: Str) -> Reply {
   match turn {
     0 => people[turn].patch(event, `{"layers":` + mantle + "}")
     1 => people[turn].patch(event, `{"depth_km":30}`)
     else => pick(people[turn], event, code)
   }
-}
-
-// The answer is the fourth, so whichever comes last has to see the others.
-test "whatever fails, revisions that race an answer lose nothing, and a retry adds none"
-    with scenarios {
-  with_server(() => {
-    (ann, sam, event) = (hire("ann"), hire("sam", :seismologist), enter_event(4))
-    for _ in 0..3 { _ = pick(ann, event, claim_next(ann, event)) }
-    code = claim_next(ann, event)
-    people = [sam, log_in("chief"), ann.with_header("idempotency-key", "k")]
-    replies = simulate(() => tasks.map_index(3, turn => revise_or_pick(people, turn, event, code)))
-
-    kept = ann.get(event)
-    if replies[0].end is :status(200) { expect kept.json_at("layers") == mantle }
-    if replies[1].end is :status(200) { expect kept.int_at("depth_km") == 30 }
-    if replies[2].end is :status(200) { expect kept.int_at("location.station_count") == 4 }
-
-    for turn in 0..3 {
-      expect revise_or_pick(people, turn, event, code).status() == 200
-    }
-
-    fields = [("grid_steps", "20"), ("layers", mantle), ("depth_km", "30")]
-    entered = event_json_with(fields, samples.stations[..4])
-    twin = "/events/" + sam.post("/events", entered).text_at("id")
-    for _ in 0..4 { _ = pick(ann, twin, claim_next(ann, twin)) }
-    shown = ann.get(event)
-    expect outcome_in(shown) == outcome_in(ann.get(twin)) and shown.int_at("revisions.size") == 2
-  })
 }
 
 const late_x = station_at("X", 45.3, -74.0)

@@ -1,4 +1,5 @@
 // Reads the parts of an event's report. A station is always asked for by its code.
+import json
 import server/scenarios { Reply }
 
 // In the report's order.
@@ -47,4 +48,12 @@ pub fn the_right_place(station_count: Int) -> List<Text> {
 // The location, and its misfit.
 pub fn fit_in(report: Reply) -> List<Text> {
   ["latitude", "longitude", "misfit_s"][..].map(name => report.json_at("location.{name}"))
+}
+
+// A report without what depends on when the event was entered, picked and revised.
+pub fn outcome_in(report: Reply) -> json.Tree {
+  var shown = json.decode<json.Tree>(report.body)
+  for name in ["id", "revisions"] { _ = shown.remove(name) }
+  for at in 0..report.int_at("stations.size") { _ = shown.remove_at(["stations", "{at}", "looks"]) }
+  shown
 }
