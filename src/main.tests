@@ -114,47 +114,8 @@ fn place_in(reply: Reply) -> List<Text> {
   ["latitude", "longitude", "station_count"][..].map(name => reply.json_at("location.{name}"))
 }
 
-// A station's direction, distance and residual, as they're written in a report.
-fn figures(shown: Reply, at: Int) -> List<Text> {
-  ["azimuth_deg", "distance_km", "residual_s"][..].map(
-    name => shown.json_at("stations.{at}.{name}")
-  )
-}
-
-// An event with the least that has to be sent, and then these fields.
-fn event_json_with(fields: [(Str, Str)], stations: [Station] = samples.stations) -> Text {
-  var values =
-    Map.of_pairs([("rough_latitude", "46"), ("rough_longitude", "-75"), ("wave_speed_km_s", "6")])
-  for (name, value) in fields { values[name] = value }
-  members = values.map((name, value) => "\"{name}\":{value},").join("")
-  "\{{members}\"stations\":[{stations_json(stations)}]}"
-}
-
 fn statuses_in(reply: Reply) -> List<Text> {
   List.filled_by(reply.int_at("stations.size"), at => reply.text_at("stations.{at}.status"))
-}
-
-// A station's travel time, with an h after it if that's a head wave's.
-fn travel_in(reply: Reply, at: Int) -> Text {
-  phase = reply.text_at("stations.{at}.phase")
-  expect phase is "direct" | "head"
-  reply.json_at("stations.{at}.travel_time_s") + if phase == "head" { " h" } else { "" }
-}
-
-// A report without what depends on when the event was entered, picked and revised.
-fn outcome_in(reply: Reply) -> json.Tree {
-  var shown = json.decode<json.Tree>(reply.body)
-  for name in ["id", "revisions"] { _ = shown.remove(name) }
-  for at in 0..reply.int_at("stations.size") { _ = shown.remove_at(["stations", "{at}", "looks"]) }
-  shown
-}
-
-fn revise_or_pick(people: [TestClient], turn: Int, event: Str, code: Str) -> Reply {
-  match turn {
-    0 => people[turn].patch(event, `{"layers":` + mantle + "}")
-    1 => people[turn].patch(event, `{"depth_km":30}`)
-    else => pick(people[turn], event, code)
-  }
 }
 
 const late_x = station_at("X", 45.3, -74.0)
@@ -178,209 +139,11 @@ fn codes_in(reply: Reply) -> List<Text> {
   List.filled_by(reply.int_at("stations.size"), at => reply.text_at("stations.{at}.code"))
 }
 
-test "a late station comes last and unread, moves nothing, and is then read like any other"
-    with scenarios {
-  with_server(() => {
-    (ann, sam, event) = (hire("ann"), hire("sam", :seismologist), enter_example())
-    read_example(ann, event)
-    before = ann.get(event)
-    added = add(sam, event, late_x)
-    expect added.status() == 201 and codes_in(added) == ["N", "E", "S", "W", "X"]
-    for at in 0..4 {
-      expect added.json_at("stations.{at}") == before.json_at("stations.{at}")
-    }
-
-    expect statuses_in(added)[4] == "unread" and added.json_at("stations.4.looks") == "[]"
-    expect figures(added, 4) == ["135.9", "102.231", "null"] and travel_in(added, 4) == "17.106"
-    expect added.json_at("location") == before.json_at("location")
-    expect place_in(added) == ["45.96399", "-74.90944", "4"]
-    expect added.json_at("location.gap_deg") == "100.0" and added.json_at("revisions") == "[]"
-    expect added.int_at("looks_wanted") == 1
-    expect ann.get("/events").int_at("events.0.looks_wanted") == 1
-
-    power_loss()
-    start([])
-    expect ann.get(event).body == added.body
-
-    offer = ann.post("{event}/claim", "")
-    expect offer.text_at("station") == "X" and offer.json_at("is_second_look") == "false"
-    expect place_in(give(ann, event, "X")) == ["45.96399", "-74.90944", "5"]
-    shown = ann.get(event)
-    expect shown.json_at("location.gap_deg") == "94.6" and shown.int_at("looks_wanted") == 0
-    expect statuses_in(shown)[4] == "read" and shown.json_at("stations.4.residual_s") == "-0.007"
-  })
-}
-
-test "late stations are offered by their gaps, and not in the order that they came" with scenarios {
-  with_server(() => {
-    (ann, bo, sam, event) = (hire("ann"), hire("bo"), hire("sam", :seismologist), enter_example())
-    read_example(ann, event)
-    for station in [late_y, late_x] { expect add(sam, event, station).status() == 201 }
-    expect claim_next(ann, event) == "X" and claim_next(bo, event) == "Y"
-  })
-}
-
 // Leaves the example short, with N waiting for a second look.
 fn lose_north(analyst: TestClient, event: Str) {
   expect give_up_on(analyst, event, "N").status() == 200
   work_through(analyst, event, ["W", "E", "S"])
   expect status_of(analyst, event, "N") == "needs_second_look"
-}
-
-test "an unreadable stops waiting once a late station can stand in for it" with scenarios {
-  with_server(() => {
-    (ann, bo, sam, event) = (hire("ann"), hire("bo"), hire("sam", :seismologist), enter_example())
-    lose_north(ann, event)
-    added = add(sam, event, late_x)
-    expect statuses_in(added)[0] == "unreadable" and added.int_at("looks_wanted") == 1
-
-    expect claim_next(ann, event) == "X"
-    located = give(ann, event, "X")
-    expect place_in(located) == ["45.96399", "-74.90944", "4"]
-    expect located.json_at("location.gap_deg") == "172.7"
-    expect bo.post("{event}/claim", "").status() == 204
-  })
-}
-
-test "a claim outlasts an addition, and is answered though it's no longer wanted" with scenarios {
-  with_server(() => {
-    (ann, bo, sam, event) = (hire("ann"), hire("bo"), hire("sam", :seismologist), enter_example())
-    lose_north(ann, event)
-    offer = bo.post("{event}/claim", "")
-    move_clock(10m)
-    expect statuses_in(add(sam, event, late_x))[0] == "claimed"
-    expect bo.get("/claim").body == offer.body
-
-    located = give(bo, event, "N")
-    expect located.int_at("location.station_count") == 4
-    expect located.json_at("location.gap_deg") == "100.0" and status_of(bo, event, "X") == "unread"
-  })
-}
-
-test "late stations go through the layers, whether they came before or after them" with scenarios {
-  with_server(() => {
-    (sam, event) = (hire("sam", :seismologist), enter_example())
-    expect add(sam, event, late_x).status() == 201
-    revised = sam.patch(event, `{"layers":[{"top_km":15,"speed_km_s":8}]}`)
-    added = add(sam, event, late_y)
-    expect travel_in(added, 4) == "15.955 h" and travel_in(added, 5) == "15.213 h"
-    expect added.json_at("revisions") == revised.json_at("revisions")
-    expect added.int_at("revisions.size") == 1
-    expect added.json_at("revisions.0.was") == `{"layers":[]}`
-  })
-}
-
-test "a refused addition says why, and changes nothing" with scenarios {
-  with_server(() => {
-    (ann, sam, event) = (hire("ann"), hire("sam", :seismologist), enter_example())
-    read_example(ann, event)
-    before = add(sam, event, late_x)
-    bad_code =
-      "code: must be 1 to 32 capitals, digits, dots or dashes, and begin with a capital or a digit"
-    taken = "code: the event already has a station with this code"
-    for (body, message) in [
-      (`{"code":"N","latitude":47,"longitude":-73}`, taken),
-      (`{"code":"X","latitude":47,"longitude":-73}`, taken),
-      (stations_json([late_x]), taken),
-      (`{"code":"y","latitude":46.7,"longitude":-75.9}`, bad_code),
-      (`{"code":"Y","latitude":91,"longitude":-75.9}`, "latitude: must be -90.0 to 90.0"),
-      (`{"code":"Y","latitude":46.7,"longitude":-181}`, "longitude: must be -180.0 to 180.0"),
-      (`{"code":"Y","latitude":46.7}`, "longitude: is needed"),
-      (`{"code":"Y","latitude":46.7,"longitude":-75.9,"looks":[]}`, "looks: isn't a known field"),
-    ] {
-      refusal = sam.post("{event}/stations", body)
-      expect refusal.status() == 400 and refusal.text_at("message") == message
-      expect ann.post("{event}/stations", body).status() == 403
-    }
-
-    expect add(ann, event, late_y).status() == 403
-    expect add(ann, "/events/unknown", late_y).status() == 403
-    expect add(sam, "/events/unknown", late_y).status() == 404
-    expect sam.post("/events/unknown/stations", `{"code":"Y"}`).status() == 400
-    expect ann.get(event).body == before.body
-  })
-}
-
-test "a late station at a site that the event has is refused, and the reply names both"
-    with scenarios {
-  with_server(() => {
-    (chief, event) = (log_in("chief"), enter_example())
-    before = add(chief, event, late_x)
-    for (station, named) in [
-      (station_at("N2", 46.40008, -75.0), "N and N2"),  // 8.9 m apart
-      (Station("X2", late_x.position), "X and X2"),
-    ] {
-      refusal = add(chief, event, station)
-      expect refusal.status() == 400
-      expect refusal.text_at("message") == "the stations {named} are less than 10 metres apart"
-    }
-
-    expect chief.get(event).body == before.body
-    expect add(chief, event, station_at("N2", 46.4001, -75.0)).status() == 201  // 11.1 m
-  })
-}
-
-test "a 200th station can be added, and no more" with scenarios {
-  with_server(() => {
-    (sam, event) = (hire("sam", :seismologist), enter_stations(in_a_line(199).stations))
-    expect add(sam, event, late_x).status() == 201
-    refusal = add(sam, event, late_y)
-    expect refusal.status() == 400
-    expect refusal.text_at("message") == "an event may have at most 200 stations"
-    expect sam.get(event).int_at("stations.size") == 200
-  })
-}
-
-test "of two additions that race for a code, a site or the last place, one gets it" with scenarios {
-  with_server(() => {
-    (count, rival) =
-      each((4, Station("X", late_y.position)), (4, Station("Y", late_x.position)), (199, late_y))
-
-    (people, stations) = ([hire("sam", :seismologist), log_in("chief")], [late_x, rival])
-    event = enter_stations(in_a_line(count).stations)
-    replies = simulate(only: [], () => tasks.map_index(2, i => add(people[i], event, stations[i])))
-    expect replies[..].map(reply => reply.status()).sorted() == [201, 400]
-
-    shown = people[0].get(event)
-    expect shown.int_at("stations.size") == count + 1
-    expect replies.any(reply => reply.body == shown.body)
-  })
-}
-
-fn add_revise_or_pick(people: [TestClient], turn: Int, event: Str, code: Str) -> Reply {
-  match turn {
-    0 => add(people[turn], event, samples.stations[4])
-    else => revise_or_pick(people, turn, event, code)
-  }
-}
-
-test "whatever fails, an addition that races a revision and an answer loses nothing"
-    with scenarios {
-  with_server(() => {
-    (ann, sam, event) = (hire("ann"), hire("sam", :seismologist), enter_event(4))
-    for _ in 0..3 { _ = pick(ann, event, claim_next(ann, event)) }
-    code = claim_next(ann, event)
-    people = [sam, log_in("chief"), ann].map(it => it.with_header("idempotency-key", "k"))
-    replies =
-      simulate(() => tasks.map_index(3, turn => add_revise_or_pick(people, turn, event, code)))
-
-    kept = ann.get(event)
-    if replies[0].end is :status(201) { expect kept.text_at("stations.4.code") == "W" }
-    if replies[1].end is :status(200) { expect kept.int_at("depth_km") == 30 }
-    if replies[2].end is :status(200) { expect kept.int_at("location.station_count") == 4 }
-
-    for turn, status in [201, 200, 200] {
-      expect add_revise_or_pick(people, turn, event, code).status() == status
-    }
-
-    expect pick(ann, event, claim_next(ann, event)).int_at("looks_wanted") == 0
-    fields = [("grid_steps", "20"), ("depth_km", "30")]
-    entered = event_json_with(fields, samples.stations[..5])
-    twin = "/events/" + sam.post("/events", entered).text_at("id")
-    for _ in 0..5 { _ = pick(ann, twin, claim_next(ann, twin)) }
-    shown = ann.get(event)
-    expect outcome_in(shown) == outcome_in(ann.get(twin)) and shown.int_at("revisions.size") == 1
-  })
 }
 
 fn reopen(by: TestClient, event: Str, code: Str) -> Reply {

@@ -2,6 +2,7 @@
 import json
 import server/scenarios { Reply, TestClient }
 import ./plans { Entered }
+import ./replies { status_in }
 
 pub fn try_claim(analyst: TestClient, event: Entered) -> Reply {
   analyst.post("{event.path}/claim", "")
@@ -53,4 +54,17 @@ pub fn misread_north(analyst: TestClient, event: Entered) {
     code = claim_next(analyst, event)
     expect pick(analyst, event, code, if code == "N" { 3s } else { 0s }).status() == 200
   }
+}
+
+// Reads the four rightly, which leaves nothing to do.
+pub fn read_the_four(analyst: TestClient, event: Entered) {
+  work_through(analyst, event, ["N", "S", "W", "E"])
+  expect try_claim(analyst, event).status() == 204
+}
+
+// Leaves the four short, with N waiting for a second look.
+pub fn lose_north(analyst: TestClient, event: Entered) {
+  expect give_up_on(analyst, event, "N").status() == 200
+  work_through(analyst, event, ["W", "E", "S"])
+  expect status_in(analyst.get(event.path), "N") == "needs_second_look"
 }

@@ -48,6 +48,7 @@ fn arrivals_after_eight(delays: [(Str, Int)]) -> Map<Text, Moment> {
 
 // Stations that the four don't have, for adding late.
 pub const station_x = station_at("X", 45.3, -74.0)
+pub const station_y = station_at("Y", 46.7, -75.9)
 
 // The example in README.md. One analyst is offered N, S, W and E, in that order.
 pub fn the_four() -> Plan {
@@ -118,4 +119,8 @@ pub fn post_event(by: TestClient, plan: Plan) -> Reply { by.post("/events", plan
 pub fn enter(plan: Plan, by: TestClient? = none) -> Entered {
   created = post_event(by else log_in("chief"), plan)
   Entered { path: "/events/" + created.text_at("id"), arrivals: plan.arrivals }
+}
+
+pub fn add_station(by: TestClient, event: Entered, station: Station) -> Reply {
+  by.post("{event.path}/stations", station_json(station))
 }
