@@ -6,7 +6,6 @@ import server/request_search
 import server/scenarios {
   Reply, TestClient, anonymous, as_user, kill, move_clock, power_loss, start,
 }
-import ./earth { Latitude, Longitude, Position }
 import ./samples
 import ./scenes/helpers/layer_json { bad_layers, good_layers, mantle }
 import ./scenes/helpers/people { hire, log_in, member_json, reset, try_log_in, with_server }
@@ -30,11 +29,6 @@ fn event_json(station_count: Size = samples.stations.size) -> Text {
   `{"rough_latitude":46,"rough_longitude":-75,"wave_speed_km_s":6,"grid_steps":20,"stations":[`
     + stations_json(samples.stations.first_items(station_count))
     + "]}"
-}
-
-// Returns the event's path.
-fn enter_event(station_count: Size = samples.stations.size) -> Text {
-  "/events/" + log_in("chief").post("/events", event_json(station_count)).text_at("id")
 }
 
 // Returns the station's code.
@@ -97,21 +91,11 @@ fn work_through(analyst: TestClient, event: Str, codes: [Str]) {
   }
 }
 
-// Expects to be offered this station, and reports it unreadable.
-fn give_up_on(analyst: TestClient, event: Str, code: Str) -> Reply {
-  expect claim_next(analyst, event) == code
-  analyst.post("{event}/stations/{code}/unreadable", "")
-}
-
 fn status_of(analyst: TestClient, event: Str, code: Str) -> Text {
   stations = json.parse(analyst.get(event).body).at("stations").items()
   station =
     stations.first_where(it => it.at("code").as_text() == code) else panic("no such station")
   station.at("status").text()
-}
-
-fn place_in(reply: Reply) -> List<Text> {
-  ["latitude", "longitude", "station_count"][..].map(name => reply.json_at("location.{name}"))
 }
 
 fn statuses_in(reply: Reply) -> List<Text> {
@@ -130,286 +114,8 @@ fn enter_example() -> Text {
   enter_stations([3, 1, 2, 4][..].map(at => samples.stations[at]))
 }
 
-fn read_example(analyst: TestClient, event: Str) {
-  work_through(analyst, event, ["N", "S", "W", "E"])
-  expect analyst.post("{event}/claim", "").status() == 204
-}
-
-fn codes_in(reply: Reply) -> List<Text> {
-  List.filled_by(reply.int_at("stations.size"), at => reply.text_at("stations.{at}.code"))
-}
-
-// Leaves the example short, with N waiting for a second look.
-fn lose_north(analyst: TestClient, event: Str) {
-  expect give_up_on(analyst, event, "N").status() == 200
-  work_through(analyst, event, ["W", "E", "S"])
-  expect status_of(analyst, event, "N") == "needs_second_look"
-}
-
 fn reopen(by: TestClient, event: Str, code: Str) -> Reply {
   by.post("{event}/stations/{code}/reopen", "")
-}
-
-// Who has answered for the station in position `at`, oldest first.
-fn analysts_in(reply: Reply, at: Int) -> List<Text> {
-  looks = "stations.{at}.looks"
-  List.filled_by(reply.int_at("{looks}.size"), i => reply.text_at("{looks}.{i}.analyst"))
-}
-
-test "a mistyped station is reopened, reported unreadable and added under another code"
-    with scenarios {
-  with_server(() => {
-    (ann, bo, cy, sam) = (hire("ann"), hire("bo"), hire("cy"), hire("sam", :seismologist))
-    event = enter_example()
-    read_example(ann, event)
-    expect add(sam, event, station_at("X", 45.3, 74.0)).status() == 201
-    work_through(ann, event, ["X"])
-    work_through(bo, event, ["X", "E", "N", "S"])
-    spoiled = ann.get(event)
-    expect place_in(spoiled) == ["46.89171", "-73.68422", "5"]
-
-    reopened = reopen(sam, event, "X")
-    expect reopened.status() == 200 and reopened.json_at("location") == spoiled.json_at("location")
-    expect statuses_in(reopened)[4] == "needs_second_look" and reopened.int_at("looks_wanted") == 1
-    for analyst in [ann, bo] { expect analyst.post("{event}/claim", "").status() == 204 }
-
-    expect cy.post("{event}/claim", "").json_at("is_second_look") == "true"
-    expect place_in(give_up_on(cy, event, "X")) == ["45.96399", "-74.90944", "4"]
-    mended = ann.get(event)
-    expect statuses_in(mended)[4] == "unreadable" and analysts_in(mended, 4) == ["ann", "bo", "cy"]
-    expect mended.int_at("looks_wanted") == 0
-
-    expect add(sam, event, Station("X2", late_x.position)).status() == 201
-    work_through(ann, event, ["X2"])
-    expect place_in(ann.get(event)) == ["45.96399", "-74.90944", "5"]
-  })
-}
-
-test "a bad second look is reopened and put right, and the station can be reopened again"
-    with scenarios {
-  with_server(() => {
-    (ann, bo, cy, sam) = (hire("ann"), hire("bo"), hire("cy"), hire("sam", :seismologist))
-    event = enter_example()
-    lose_north(ann, event)
-    expect claim_next(bo, event) == "N"
-    an_hour_late = `{"arrival":"2026-03-01T09:00:08.33Z"}`
-    expect bo.post("{event}/stations/N/arrival", an_hour_late).status() == 200
-    work_through(bo, event, ["W"])
-    expect place_in(ann.get(event)) == ["45.10438", "-73.89165", "4"]
-
-    reopened = reopen(sam, event, "N")
-    expect reopened.status() == 200
-    power_loss()
-    start([])
-    expect ann.get(event).body == reopened.body
-
-    work_through(cy, event, ["N"])
-    mended = ann.get(event)
-    expect place_in(mended) == ["45.96399", "-74.90944", "4"]
-    expect statuses_in(mended) == ["read", "read", "read", "read"]
-    expect analysts_in(mended, 0) == ["ann", "bo", "cy"] and mended.json_at("revisions") == "[]"
-
-    expect reopen(sam, event, "N").status() == 200
-    for analyst in [ann, bo, cy] { expect analyst.post("{event}/claim", "").status() == 204 }
-    expect give_up_on(sam, event, "N").json_at("location") == "null"
-    withdrawn = ann.get(event)
-    expect statuses_in(withdrawn)[0] == "unreadable" and withdrawn.int_at("looks_wanted") == 0
-    expect analysts_in(withdrawn, 0) == ["ann", "bo", "cy", "sam"]
-  })
-}
-
-test "a reopened station waits however well it fits, through a revision and an addition"
-    with scenarios {
-  with_server(() => {
-    (ann, bo, sam, event) = (hire("ann"), hire("bo"), hire("sam", :seismologist), enter_example())
-    expect claim_next(ann, event) == "N"
-    a_second_late = `{"arrival":"2026-03-01T08:00:09.33Z"}`
-    expect ann.post("{event}/stations/N/arrival", a_second_late).status() == 200
-    work_through(ann, event, ["S", "W", "E"])
-    expect place_in(ann.get(event)) == ["45.93699", "-74.88362", "4"]
-    expect statuses_in(ann.get(event)) == ["read", "read", "read", "read"]
-
-    expect reopen(sam, event, "N").status() == 200
-    lenient = sam.patch(event, `{"tolerance_s":5}`)
-    expect statuses_in(lenient)[0] == "needs_second_look"
-    expect lenient.json_at("stations.0.residual_s") == "0.103"
-    expect ann.get("/events").int_at("events.0.looks_wanted") == 1
-    expect ann.post("{event}/claim", "").status() == 204
-
-    if each(false, true) {
-      expect statuses_in(add(sam, event, late_y))[0] == "needs_second_look"
-    }
-
-    work_through(bo, event, ["N"])
-    expect place_in(ann.get(event)) == ["45.96399", "-74.90944", "4"]
-  })
-}
-
-// Returns the event's path.
-fn enter_five() -> Text {
-  enter_stations([3, 1, 2, 4][..].map(at => samples.stations[at]) + [late_x])
-}
-
-test "an unreadable can be reopened though its event isn't short" with scenarios {
-  with_server(() => {
-    (ann, bo, sam, event) = (hire("ann"), hire("bo"), hire("sam", :seismologist), enter_five())
-    expect give_up_on(ann, event, "N").status() == 200
-    work_through(ann, event, ["W", "E", "S", "X"])
-    expect status_of(ann, event, "N") == "unreadable"
-    expect ann.get(event).json_at("location.gap_deg") == "172.7"
-
-    expect reopen(sam, event, "N").status() == 200
-    work_through(bo, event, ["N"])
-    expect place_in(ann.get(event)) == ["45.96399", "-74.90944", "5"]
-    expect ann.get(event).json_at("location.gap_deg") == "94.6"
-  })
-}
-
-fn read_five(analyst: TestClient, event: Str) {
-  for _ in 0..5 {
-    expect give(analyst, event, claim_next(analyst, event)).status() == 200
-  }
-}
-
-test "reopened stations are offered by their gaps, and wait on if they're given back"
-    with scenarios {
-  with_server(() => {
-    (ann, bo, cy, sam) = (hire("ann"), hire("bo"), hire("cy"), hire("sam", :seismologist))
-    event = enter_five()
-    read_five(ann, event)
-    for code in ["E", "W"] { expect reopen(sam, event, code).status() == 200 }
-    offer = bo.post("{event}/claim", "")
-    expect offer.text_at("station") == "W" and claim_next(cy, event) == "E"
-
-    move_clock(10m)
-    before = ann.get(event)
-    again = reopen(sam, event, "W")
-    expect again.status() == 200 and again.body == before.body
-    expect statuses_in(again)[3] == "claimed" and bo.get("/claim").body == offer.body
-
-    expect bo.delete("/claim").status() == 204 and status_of(bo, event, "W") == "needs_second_look"
-    work_through(bo, event, ["W"])
-    expect status_of(bo, event, "W") == "read" and bo.post("{event}/claim", "").status() == 204
-  })
-}
-
-test "a second look that's under way ends the wait of a reopening, even if it's late"
-    with scenarios {
-  with_server(() => {
-    (ann, bo, cy, event) = (hire("ann"), hire("bo"), hire("cy"), enter_example())
-    lose_north(ann, event)
-    offer = bo.post("{event}/claim", "")
-    (delay, status) = each((10m, "claimed"), (1h, "needs_second_look"))
-    move_clock(delay)
-    expect statuses_in(reopen(log_in("chief"), event, "N"))[0] == status
-    expect bo.get("/claim").body == offer.body
-
-    expect give(bo, event, "N").int_at("looks_wanted") == 0
-    expect cy.post("{event}/claim", "").status() == 204
-  })
-}
-
-test "a refused reopening says why, and changes nothing" with scenarios {
-  with_server(() => {
-    (ann, bo, sam, event) = (hire("ann"), hire("bo"), hire("sam", :seismologist), enter_example())
-    work_through(ann, event, ["N"])
-    expect claim_next(bo, event) == "S"
-    before = ann.get(event)
-    for code in ["E", "S"] {
-      refusal = reopen(sam, event, code)
-      expect refusal.status() == 409 and refusal.text_at("error") == "no_look"
-      expect refusal.text_at("message") == "this station has no look yet, so it can't be reopened"
-    }
-
-    for (path, code) in [(event[..], "Q"), (event[..], "n"), ("/events/unknown", "N")] {
-      expect reopen(sam, path, code).status() == 404 and reopen(ann, path, code).status() == 403
-    }
-
-    for code in ["N", "E"] { expect reopen(ann, event, code).status() == 403 }
-    expect reopen(anonymous(), event, "N").status() == 401
-    expect ann.get(event).body == before.body
-  })
-}
-
-fn reopen_or_give(people: [TestClient], turn: Int, event: Str) -> Reply {
-  match turn {
-    0 => reopen(people[turn], event, "N")
-    1 => reopen(people[turn], event, "E")
-    else => give(people[turn], event, "N")
-  }
-}
-
-test "whatever fails, reopenings that race an answer lose nothing" with scenarios {
-  with_server(() => {
-    (ann, bo, sam, event) = (hire("ann"), hire("bo"), hire("sam", :seismologist), enter_example())
-    expect sam.patch(event, `{"grid_steps":20}`).status() == 200
-    lose_north(ann, event)
-    expect claim_next(bo, event) == "N"
-    people = [sam, log_in("chief"), bo].map(it => it.with_header("idempotency-key", "k"))
-    replies = simulate(() => tasks.map_index(3, turn => reopen_or_give(people, turn, event)))
-
-    kept = ann.get(event)
-    if replies[1].end is :status(200) { expect statuses_in(kept)[1] == "needs_second_look" }
-    if replies[2].end is :status(200) { expect analysts_in(kept, 0) == ["ann", "bo"] }
-
-    retries = List.filled_by(3, turn => reopen_or_give(people, turn, event))
-    expect retries.all(reply => reply.status() == 200)
-
-    // N still waits only if Bo's answer came before its reopening.
-    north = if analysts_in(retries[0], 0).has("bo") { "needs_second_look" } else { "read" }
-    shown = ann.get(event)
-    expect statuses_in(shown) == [north, "needs_second_look", "read", "read"]
-    expect analysts_in(shown, 0) == ["ann", "bo"]
-    expect place_in(shown) == ["45.96399", "-74.90944", "4"]
-  })
-}
-
-type Slip = no_slip | within_tolerance | early | very_late | gives_up
-
-// Answers for whichever station the analyst is offered, if there is one.
-fn slip_up(analyst: TestClient, event: Str, slip: Slip) {
-  offer = analyst.post("{event}/claim", "")
-  if offer.status() == 204 { return }
-  code = offer.text_at("station")
-  reply = match slip {
-    :no_slip => pick(analyst, event, code)
-    :within_tolerance => pick(analyst, event, code, 900ms)
-    :early => pick(analyst, event, code, -5s)
-    :very_late => pick(analyst, event, code, 50m)
-    :gives_up => analyst.post("{event}/stations/{code}/unreadable", "")
-  }
-
-  expect reply.status() == 200
-}
-
-// SW is entered at a wrong position, and Ann and Bo answer as badly as they like. Whatever that
-// leaves, one careful analyst has to be able to get the location that five good readings give.
-test "no mistake in a position or an answer spoils an event for good" (
-  mistyped: Position,
-  slips: [(Slip, Slip); 6],
-) with scenarios {
-  with_server(() => {
-    (ann, bo, cy, chief) = (hire("ann"), hire("bo"), hire("cy"), log_in("chief"))
-    (event, flawless) = (enter_event(5), enter_event(5))
-    for _ in 0..5 { slip_up(cy, flawless, :no_slip) }
-
-    // This is refused if it happens to be at another station's site.
-    _ = add(chief, event, Station("SW", mistyped))
-    for (hers, his) in slips {
-      slip_up(ann, event, hers)
-      slip_up(bo, event, his)
-    }
-
-    codes = codes_in(ann.get(event))
-    for code in codes { expect reopen(chief, event, code).status() == 200 }
-    for _ in codes {
-      slip_up(cy, event, if claim_next(cy, event) == "SW" { :gives_up } else { :no_slip })
-    }
-
-    mended = ann.get(event)
-    expect mended.json_at("location") == ann.get(flawless).json_at("location")
-    expect mended.int_at("looks_wanted") == 0
-  })
 }
 
 // Sends a write twice under a key of its own, and says what the repeat got.

@@ -50,7 +50,8 @@ fn arrivals_after_eight(delays: [(Str, Int)]) -> Map<Text, Moment> {
 pub const station_x = station_at("X", 45.3, -74.0)
 pub const station_y = station_at("Y", 46.7, -75.9)
 
-// The example in README.md. One analyst is offered N, S, W and E, in that order.
+// The example in README.md. One analyst is offered N, S, W and E, in that order. X2 is another
+// code for X.
 pub fn the_four() -> Plan {
   Plan {
     stations: [
@@ -65,6 +66,7 @@ pub fn the_four() -> Plan {
       ("S", 10_640),
       ("W", 11_610),
       ("X", 17_100),
+      ("X2", 17_100),
     ]),
   }
 }
@@ -123,4 +125,8 @@ pub fn enter(plan: Plan, by: TestClient? = none) -> Entered {
 
 pub fn add_station(by: TestClient, event: Entered, station: Station) -> Reply {
   by.post("{event.path}/stations", station_json(station))
+}
+
+pub fn reopen(by: TestClient, event: Entered, code: Str) -> Reply {
+  by.post("{event.path}/stations/{code}/reopen", "")
 }

@@ -21,6 +21,12 @@ pub fn statuses_in(report: Reply) -> Text {
   groups.map((status, codes) => "{status}: {codes.join(" ")}").join("; ")
 }
 
+// Who has answered for a station, oldest first.
+pub fn analysts_in(report: Reply, code: Str) -> List<Text> {
+  station = station_in(report, code)
+  List.filled_by(station.int_at("looks.size"), at => station.text_at("looks.{at}.analyst"))
+}
+
 // A station's travel time, with an h after it if that's a head wave's.
 pub fn travel_in(report: Reply, code: Str) -> Text {
   station = station_in(report, code)
