@@ -2,8 +2,8 @@
 import tasks
 import server/scenarios { power_loss, start }
 import ./helpers/people { hire, with_server }
-import ./helpers/picks { claim_next, pick, read_any, report_unreadable, send_arrival }
-import ./helpers/plans { enter, the_ring }
+import ./helpers/picks { claim_next, pick, read_any, report_unreadable, send_arrival, work_through }
+import ./helpers/plans { enter, the_four, the_ring }
 import ./helpers/replies { station_in, status_in }
 
 with scenarios
@@ -46,6 +46,25 @@ test "an arrival may be as early as 1900, however badly it fits" {
     expect send_arrival(ann, event, "E", "1899-12-31T23:59:59.999Z").status() == 400
     expect send_arrival(ann, event, "E", "1899-12-31T19:00:00-05:00").status() == 200
     expect status_in(ann.get(event.path), "E") == "needs_second_look"
+  })
+}
+
+test "an arrival is kept in UTC to the microsecond, and fitted to the millisecond" {
+  with_server(() => {
+    (ann, event) = (hire("ann"), enter(the_four()))
+    expect claim_next(ann, event) == "N"
+    expect send_arrival(ann, event, "N", "2026-03-01T03:00:08.330400-05:00").status() == 200
+    work_through(ann, event, ["S", "W", "E"])
+
+    shown = ann.get(event.path)
+    expect station_in(shown, "N").text_at("arrival") == "2026-03-01T08:00:08.330400Z"
+    expect station_in(shown, "N").json_at("residual_s") == "0.002"
+
+    // This is the location in README.md's example.
+    expect shown.json_at("location")
+      == `{"latitude":45.96399,"longitude":-74.90944,"depth_km":10,`
+        + `"origin_time":"2026-03-01T08:00:00.002Z","misfit_s":0.004,"rms_s":0.005,`
+        + `"station_count":4,"gap_deg":100.0,"is_on_grid_edge":false}`
   })
 }
 

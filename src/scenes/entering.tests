@@ -1,7 +1,7 @@
 // Entering an event, with its stations and settings, and listing events.
 import json
 import server/scenarios { anonymous }
-import ./helpers/people { log_in, with_server }
+import ./helpers/people { hire, log_in, with_server }
 import ./helpers/plans {
   enter, in_a_line, post_event, station_at, the_four, the_ring, unknown_event,
 }
@@ -26,6 +26,41 @@ test "an event that makes no sense is refused, and the reply names the field" {
 
     expect post_event(anonymous(), the_ring()).status() == 401
     expect post_event(chief, the_ring(4)).status() == 201
+  })
+}
+
+test "a setting that's missing, null or unknown is refused, and no event is saved" {
+  with_server(() => {
+    sam = hire("sam", :seismologist)
+    for (body, message) in [
+      (the_four().json().replace(`"wave_speed_km_s":6,`, ""), "wave_speed_km_s: is needed"),
+      (the_four().setting("depth_km", "null").json(), "depth_km: is null"),
+      (the_four().setting("depth", "10").json(), "depth: isn't a known field"),
+    ] {
+      refusal = sam.post("/events", body)
+      expect refusal.status() == 400 and refusal.text_at("message") == message
+    }
+
+    expect sam.get("/events").json_at("events") == "[]"
+  })
+}
+
+test "an event's layers are checked first, then its stations' number, their codes and their sites" {
+  with_server(() => {
+    (sam, four) = (hire("sam", :seismologist), the_four().stations)
+    [north, east, ..] = four else panic("there are four")
+    too_few = the_four().with_stations([north, east, north])
+    for (plan, message) in [
+      (
+        too_few.setting("layers", `[{"top_km":36,"speed_km_s":5}]`),
+        "layers: each layer must be deeper and faster than what's overhead",
+      ),
+      (too_few, "stations: an event needs at least 4 stations"),
+      (the_four().with_stations(four + [north]), "stations: two stations have the same code"),
+    ] {
+      refusal = post_event(sam, plan)
+      expect refusal.status() == 400 and refusal.text_at("message") == message
+    }
   })
 }
 
@@ -132,5 +167,23 @@ test "events are listed newest first, a page at a time" {
       == [newer.path, older.path]
     expect second.json_at("next") == "null"
     expect chief.get(unknown_event.path).status() == 404
+  })
+}
+
+test "a page has 50 events, unless 1 to 200 are asked for" {
+  with_server(() => {
+    sam = hire("sam", :seismologist)
+    for number in 0..=50 {
+      _ = enter(the_four().setting("name", json.quote("{number}")), by: sam)
+    }
+
+    first = sam.get("/events")
+    expect first.int_at("events.size") == 50 and first.text_at("events.0.name") == "50"
+    last = sam.get("/events?from=" + first.text_at("next"))
+    expect last.int_at("events.size") == 1 and last.text_at("events.0.name") == "0"
+    expect last.json_at("next") == "null"
+
+    expect sam.get("/events?limit=200").int_at("events.size") == 51
+    for limit in [0, 201] { expect sam.get("/events?limit={limit}").status() == 400 }
   })
 }

@@ -3,7 +3,9 @@ import tasks
 import server/scenarios { Reply, TestClient, move_clock, power_loss, start }
 import /src/station { Station }
 import ./helpers/people { hire, log_in, with_server }
-import ./helpers/picks { claim_next, lose_north, pick, read_any, read_the_four, try_claim }
+import ./helpers/picks {
+  claim_next, give_up_on, lose_north, pick, read_any, read_the_four, try_claim, work_through,
+}
 import ./helpers/plans {
   Entered, add_station, enter, in_a_line, station_at, station_json, station_x, station_y, the_four,
   the_ring, unknown_event,
@@ -71,6 +73,22 @@ test "an unreadable stops waiting once a late station can stand in for it" {
     located = pick(ann, event, "X")
     expect place_in(located) == the_right_place(4)
     expect located.json_at("location.gap_deg") == "172.7"
+    expect try_claim(bo, event).status() == 204
+  })
+}
+
+test "a mistyped station that's reported unreadable is replaced by one at the right position" {
+  with_server(() => {
+    (ann, bo, sam) = (hire("ann"), hire("bo"), hire("sam", :seismologist))
+    mistyped = [station_at("N", 46.4, 75.0)] + the_four().stations[1..]
+    event = enter(the_four().with_stations(mistyped), by: sam)
+    work_through(ann, event, ["W", "E", "S"])
+    expect give_up_on(ann, event, "N").status() == 200
+    expect status_in(ann.get(event.path), "N") == "needs_second_look"
+
+    expect status_in(add_station(sam, event, station_at("N2", 46.4, -75.0)), "N") == "unreadable"
+    work_through(ann, event, ["N2"])
+    expect place_in(ann.get(event.path)) == the_right_place(4)
     expect try_claim(bo, event).status() == 204
   })
 }
@@ -157,9 +175,14 @@ test "a 200th station can be added, and no more" {
   with_server(() => {
     (sam, event) = (hire("sam", :seismologist), enter(in_a_line(199)))
     expect add_station(sam, event, station_x).status() == 201
-    refusal = add_station(sam, event, station_y)
-    expect refusal.status() == 400
-    expect refusal.text_at("message") == "an event may have at most 200 stations"
+
+    // Being full comes before a code or a site that's taken.
+    for station in [station_y, in_a_line(1).stations[0]] {
+      refusal = add_station(sam, event, station)
+      expect refusal.status() == 400
+      expect refusal.text_at("message") == "an event may have at most 200 stations"
+    }
+
     expect sam.get(event.path).int_at("stations.size") == 200
   })
 }

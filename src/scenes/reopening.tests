@@ -114,6 +114,23 @@ test "an unreadable can be reopened though its event isn't short" {
   })
 }
 
+test "a reopening doesn't leave an event short, but an unreadable that follows it may" {
+  with_server(() => {
+    (ann, bo, sam, event) = (hire("ann"), hire("bo"), hire("sam", :seismologist), enter(the_five()))
+    expect give_up_on(ann, event, "N").status() == 200
+    read_any(ann, event, 4)
+    reopened = reopen(sam, event, "E")
+    expect status_in(reopened, "N") == "unreadable" and reopened.int_at("looks_wanted") == 1
+
+    expect give_up_on(bo, event, "E").json_at("location") == "null"
+    expect status_in(bo.get(event.path), "N") == "needs_second_look"
+
+    work_through(bo, event, ["N"])
+    mended = bo.get(event.path)
+    expect place_in(mended) == the_right_place(4) and mended.json_at("location.gap_deg") == "144.1"
+  })
+}
+
 test "reopened stations are offered by their gaps, and wait on if they're given back" {
   with_server(() => {
     (ann, bo, cy, sam) = (hire("ann"), hire("bo"), hire("cy"), hire("sam", :seismologist))

@@ -4,9 +4,9 @@ import tasks
 import server/scenarios { Reply, TestClient, move_clock, power_loss, start }
 import ./helpers/layer_json { bad_layers, mantle }
 import ./helpers/people { hire, log_in, with_server }
-import ./helpers/picks { claim_next, pick, read_any, try_claim, work_through }
+import ./helpers/picks { claim_next, pick, read_any, read_the_four, try_claim, work_through }
 import ./helpers/plans {
-  Entered, enter, post_event, station_json, the_ring, the_seven, unknown_event,
+  Entered, enter, post_event, station_json, the_four, the_ring, the_seven, unknown_event,
 }
 import ./helpers/replies { fit_in, outcome_in, place_in, station_in, statuses_in, travel_in }
 
@@ -109,6 +109,27 @@ test "revising any field gives the event that entering it would have" {
   })
 }
 
+test "a revision of all nine fields is undone by sending back what they were" {
+  with_server(() => {
+    (ann, sam, event) = (hire("ann"), hire("sam", :seismologist), enter(the_four()))
+    read_the_four(ann, event)
+    before = ann.get(event.path)
+    trial = `{"name":"Trial","rough_latitude":45.9,"rough_longitude":-74.8,"depth_km":20,`
+      + `"wave_speed_km_s":5.8,"layers":[{"top_km":30,"speed_km_s":8}],"grid_spacing_km":0.5,`
+      + `"grid_steps":40,"tolerance_s":0.250}`
+    was = `{"name":"","rough_latitude":46,"rough_longitude":-75,"depth_km":10,`
+      + `"wave_speed_km_s":6,"layers":[],"grid_spacing_km":1,"grid_steps":100,"tolerance_s":1.000}`
+
+    revised = sam.patch(event.path, trial)
+    expect place_in(revised) == ["45.96290", "-74.90997", "4"]
+    expect revised.int_at("revisions.size") == 1 and revised.json_at("revisions.0.was") == was
+
+    undone = sam.patch(event.path, was)
+    expect undone.body.replace(undone.json_at("revisions"), "[]") == before.body
+    expect undone.int_at("revisions.size") == 2 and undone.json_at("revisions.1.was") == trial
+  })
+}
+
 test "a refused revision changes nothing, and bad settings get what entering them would" {
   with_server(() => {
     (ann, sam) = (hire("ann"), hire("sam", :seismologist))
@@ -141,6 +162,16 @@ test "a refused revision changes nothing, and bad settings get what entering the
     expect sam.patch(unknown_event.path, `{"depth_km":5}`).status() == 404
     expect ann.get(event.path).body == before.body
     expect sam.patch(event.path, `{"wave_speed_km_s":8.2,"layers":[]}`).status() == 200
+  })
+}
+
+test "a revision's role and each of its fields are checked before its event, and its layers after" {
+  with_server(() => {
+    (ann, sam) = (hire("ann"), hire("sam", :seismologist))
+    expect ann.patch(unknown_event.path, `{"depth_km":801}`).status() == 403
+    expect sam.patch(unknown_event.path, `{"depth_km":801}`).status() == 400
+    out_of_order = `{"wave_speed_km_s":6,"layers":[{"top_km":36,"speed_km_s":5}]}`
+    expect sam.patch(unknown_event.path, out_of_order).status() == 404
   })
 }
 

@@ -50,8 +50,8 @@ fn arrivals_after_eight(delays: [(Str, Int)]) -> Map<Text, Moment> {
 pub const station_x = station_at("X", 45.3, -74.0)
 pub const station_y = station_at("Y", 46.7, -75.9)
 
-// The example in README.md. One analyst is offered N, S, W and E, in that order. X2 is another
-// code for X.
+// The example in README.md. One analyst is offered N, S, W and E, in that order. N2 and X2 are
+// other codes for N and X.
 pub fn the_four() -> Plan {
   Plan {
     stations: [
@@ -66,6 +66,7 @@ pub fn the_four() -> Plan {
       ("S", 10_640),
       ("W", 11_610),
       ("X", 17_100),
+      ("N2", 8_330),
       ("X2", 17_100),
     ]),
   }
