@@ -6,6 +6,7 @@ import ./earth { Azimuth, Position }
 import ./locator { GridPoint, Location, Reading, Setup, min_stations }
 import ./report
 import ./revision { Changes, Revision }
+import ./sites { share_site }
 import ./station { Code, Look, Station }
 
 pub const max_stations = 200
@@ -62,43 +63,24 @@ fn has_distinct_codes(stations: [Station]) -> Bool {
   }
 }
 
-// Stations that are nearer than this on the ground are at one site, as a seismometer's channels
-// are.
-pub const site_metres = 10
+pub type BadStations = too_few | too_many | listed_twice | shared_site(Code, Code)
 
-fn share_site(a: Position, b: Position) -> Bool { a.km_to(b) * 1000.0 < F64(site_metres) }
-
-// No station from position `first` on is at the site of an earlier one. `State.rules` asks this of
-// the stations that a change brings. It can't be a claim on the type, since events that were stored
-// before that rule may break it, and they still have to open.
-pub fn Event.has_separate_sites(self, first: Size = 0) -> Bool {
-  every i in first..@stations.size {
-    every j in 0..i { not share_site(@stations[j].position, @stations[i].position) }
-  }
-}
-
-// The codes of the first two stations that are at one site.
-pub fn Event.find_shared_site(self) -> (Code, Code)? {
-  claim (result is none) == @has_separate_sites()
-
-  for at, later in @stations {
-    if @stations[..at].first_where(it => share_site(it.position, later.position)) is some(earlier) {
-      return (earlier.code, later.code)
-    }
-  }
-
-  none
-}
-
-pub type BadStations = too_few | too_many | listed_twice
-
+// Separate sites can't be a claim on the type, since events that were stored before that rule may
+// break it, and they still have to open.
 pub fn Event.new(name: Name, setup: Setup, tolerance: Tolerance, stations: [Station]) -> Event {
-  claim succeeds == (4 <= stations.size <= 200 and has_distinct_codes(stations))
+  claim succeeds
+    == (4 <= stations.size <= 200
+      and has_distinct_codes(stations)
+      and sites.are_separate(stations, first: 0))
   claim if succeeds { result.is_up_to_date() }
 
   if stations.size < min_stations { fail BadStations.too_few }
   if stations.size > max_stations { fail BadStations.too_many }
   if not has_distinct_codes(stations) { fail BadStations.listed_twice }
+  if sites.find_shared(stations, first: 0) is some((one, other)) {
+    fail BadStations.shared_site(one, other)
+  }
+
   Event { name, setup, tolerance, stations, location: locator.locate(setup, readings_of(stations)) }
 }
 
@@ -145,14 +127,11 @@ pub fn Event.add_station(edit self, code: Code, position: Position) {
   claim if (old self).is_up_to_date() { @is_up_to_date() }
 
   // No site comes to count twice toward a location.
-  claim if (old self).has_separate_sites() { @has_separate_sites() }
+  claim if sites.are_separate(old @stations, first: 0) { sites.are_separate(@stations, first: 0) }
 
   if @stations.size >= max_stations { fail BadAddition.full }
   if @find_station(code) is not none { fail BadAddition.code_taken }
-  if @stations.first_where(it => share_site(it.position, position)) is some(earlier) {
-    fail BadAddition.site_taken(earlier.code)
-  }
-
+  if sites.find_at(@stations, position) is some(earlier) { fail BadAddition.site_taken(earlier) }
   @stations.push(Station(code, position))
 }
 

@@ -2,6 +2,12 @@ import ./report
 import ./samples { arrival_at, new_event, origin_time }
 import ./station { Answer }
 
+// An event that may have been stored before the 10-metre rule, so its stations can share a site.
+// None of them may have a look.
+pub fn older_event(stations: [Station], setup: Setup = samples.setup) -> Event {
+  Event { name: "Sample", setup, tolerance: 1, stations }
+}
+
 fn Event.position_of(self, code: Str) -> Int { @find_station(code) else panic("no such station") }
 
 fn Event.answer(edit self, code: Str, answer: Answer, analyst: Str = "ann") {
@@ -106,24 +112,24 @@ fn Site.gap_among(self, done: [Site]) -> Int {
 // The quake is at the rough position and is read exactly, so the centre never moves.
 test "anywhere on Earth, offers and the reported gap follow where the stations really are" (
   quake: Position,
-  sites: [Site; 7],
+  spots: [Site; 7],
 ) {
   setup = Setup { ..samples.setup, rough_position: quake, grid_steps: 1 }
   truth = Location { point: locator.GridPoint { east: 0, north: 0 }, origin_time }
-  stations = List.filled_by(sites.size, at => Station("S{at}", sites[at].position(quake)))
-  var event = Event("", setup, 1, stations), done = List<Site>()
-  for _ in sites {
+  stations = List.filled_by(spots.size, at => Station("S{at}", spots[at].position(quake)))
+  var event = older_event(stations, setup), done = List<Site>()
+  for _ in spots {
     at = event.position_of(event.next_code())
     for other, station in event.stations {
       if station.looks.is_empty() {
-        expect sites[other].gap_among(done) <= sites[at].gap_among(done)
+        expect spots[other].gap_among(done) <= spots[at].gap_among(done)
       }
     }
 
     too_early = Reading { position: stations[at].position, arrival: origin_time }
     arrival = origin_time - Duration.from_ms(setup.residual_ms(truth, too_early))
     event.answer(stations[at].code, :arrival(arrival))
-    done.push(sites[at])
+    done.push(spots[at])
     if report.report_location(event) is some(reported) {
       expect event.location == truth
       expect reported.gap_deg.units
@@ -170,7 +176,7 @@ test "a second look replaces the first, and no third is asked for even if it fit
 
 test "the readings are each station's latest arrival, once, even if two are alike" {
   twin = Station("N2", samples.stations[3].position)
-  var event = Event("", samples.setup, 1, samples.stations + [twin])
+  var event = older_event(samples.stations + [twin])
   for (code, seconds) in [("N2", 7), ("S", 9), ("E", 8), ("N", 7)] {
     event.answer(code, :arrival(origin_time + 1s * seconds))
   }
@@ -246,7 +252,7 @@ test "an event with a late station is the one that entering it would have given"
 
 test "a late station needs a code and a site of its own, even in an older event that has twins" {
   east = samples.stations[1].position
-  before = Event("", samples.setup, 1, samples.stations + [Station("E2", east)])
+  before = older_event(samples.stations + [Station("E2", east)])
   var event = copy before
   expect event.add_station("N", samples.quake) fails :code_taken
   expect event.add_station("E3", east) fails :site_taken("E")

@@ -5,13 +5,12 @@ import server/http { Created, Request, Response, SignedIn, Staff }
 import server/verbs { Verbs }
 import ./crust { Depth, Layers, WaveSpeed }
 import ./earth { Latitude, Longitude, Position }
-import ./event {
-  BadAddition, BadLayers, BadStations, Event, Name, Tolerance, max_stations, site_metres,
-}
+import ./event { BadAddition, BadLayers, BadStations, Event, Name, Tolerance, max_stations }
 import ./locator { GridSpacing, GridSteps, Setup, min_stations }
 import ./queue
 import ./report { EventReport, EventSummary }
 import ./revision { Changes }
+import ./sites { site_metres }
 import ./state { State, database }
 import ./station { Code, NoLook, Station }
 
@@ -60,21 +59,9 @@ fn NewEvent.to_event(self) -> Event {
     Station(code, Position { latitude, longitude })
   })
 
-  entered = Event(@name, setup, @tolerance_s, stations) catch problem {
+  Event(@name, setup, @tolerance_s, stations) catch problem {
     fail error.with_field(explain(problem), "stations")
   }
-
-  if entered.find_shared_site() is some((one, other)) {
-    fail error.with_field(shared_site(one, other), "stations")
-  }
-
-  entered
-}
-
-// A Code is short and has no odd characters, so it's safe in a reply and in the log.
-fn shared_site(one: Code, other: Code) -> error.Error {
-  reason = error.any_text("the stations {one} and {other} are less than {site_metres} metres apart")
-  error.bad_request(reason)
 }
 
 fn bad_layers() -> error.Error {
@@ -87,6 +74,10 @@ fn explain(problem: BadStations) -> error.Error {
     :too_few => error.bad_request("an event needs at least {min_stations} stations")
     :too_many => error.bad_request("an event may have at most {max_stations} stations")
     :listed_twice => error.bad_request("two stations have the same code")
+    // A Code is short and has no odd characters, so it's safe in a reply and in the log.
+    :shared_site(one, other) => error.bad_request(
+      error.any_text("the stations {one} and {other} are less than {site_metres} metres apart")
+    )
   }
 }
 
@@ -165,7 +156,7 @@ pub fn save_station(edit state: State, id: Str, code: Code, position: Position) 
         error.bad_request("the event already has a station with this code"),
         "code",
       )
-      :site_taken(earlier) => shared_site(earlier, code)
+      :site_taken(earlier) => explain(:shared_site(earlier, code))
     }
   }
 

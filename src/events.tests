@@ -34,7 +34,8 @@ test "anywhere on Earth and in the list, two stations are refused just if they'r
   if metres < 10.0 {
     expect sent.to_event() fails error.Error { status: 400, .. }
   } else {
-    expect sent.to_event().has_separate_sites()
+    entered = sent.to_event()
+    claim sites.are_separate(entered.stations, first: 0)
   }
 }
 

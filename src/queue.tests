@@ -3,7 +3,7 @@
 // model that knows who holds what and who has answered what.
 import ./crust { Layer }
 import ./earth { Position }
-import ./event { Event, Seconds }
+import ./event { Event, Seconds, older_event }
 import ./events
 import ./locator { Reading, Setup }
 import ./report
@@ -118,7 +118,7 @@ data Sheet {
 fn Sheet.new(network: Network) -> Sheet {
   positions = network.positions()
   stations = List.filled_by(positions.size, at => Station(code_of(at), positions[at]))
-  Sheet { positions, event: Event("", samples.setup, 1, stations) }
+  Sheet { positions, event: older_event(stations) }
 }
 
 fn Sheet.everywhere(self) -> List<At> { List.filled_by(@positions.size, at => At(at)) }

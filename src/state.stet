@@ -6,6 +6,7 @@ import ./queue
 import ./report
 import ./revision { Changes, Revision }
 import ./role { Role }
+import ./sites
 import ./station { Code, Station }
 
 // An analyst's hold on a station. Once it has expired, another analyst may take the station over.
@@ -61,7 +62,7 @@ pub State is saved_state.Stored {
 
     sites_separate = events.all_changes(before.events, (_, was, now) => {
       later = now else return true
-      later.has_separate_sites(first: was?.stations.size else 0)
+      sites.find_shared(later.stations, first: was?.stations.size else 0) is none
     })
 
     kept_sites_separate = tx.keeps_rule("a new station is at a site of its own", sites_separate)

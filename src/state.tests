@@ -1,6 +1,7 @@
 // These tests break each rule in `State.rules` on purpose. The routes never do, so nothing else
 // would notice if a rule were weakened or removed.
 import ./crust { Depth }
+import ./event { older_event }
 import ./events
 import ./locator { Setup }
 import ./samples
@@ -20,8 +21,7 @@ test "only a seismologist enters an event" {
 }
 
 test "a new event's stations are at different sites, and an older event's needn't be" {
-  var twinned =
-    Event("", samples.setup, 1, samples.stations + [Station("N2", samples.stations[3].position)])
+  var twinned = older_event(samples.stations + [Station("N2", samples.stations[3].position)])
   expect not is_allowed(State {}, "ann", :admin, state => state.events.put("e", twinned))
 
   var before = ann_holding()
@@ -105,7 +105,7 @@ test "an event can't be edited without a revision, nor a station be moved, repla
     Event("Sample", Setup { ..setup, wave_speed_km_s: 5.0 }, 1, stations),
     Event("Sample", setup, 1, others),
     Event("Sample", setup, 1, stations[..7]),
-    Event("Sample", setup, 1, stations + [Station("X", first.position)]),
+    older_event(stations + [Station("X", first.position)]),
     Event("Sample", setup, 1, [Station("X", samples.quake)] + stations),
     Event("Sample", setup, 1, others + [first]),
     Event("Sample", setup, 1, [Station("X", first.position)] + others),
@@ -143,10 +143,8 @@ test "a revision is never removed, rewritten or made up" {
   expect not is_allowed(State {}, "sam", :admin, state => state.events.put("e", revised_to([5.0])))
 }
 
-// An event that's entered with these stations after the sample's.
-fn followed_by(stations: [Station]) -> Event {
-  Event("Sample", samples.setup, 1, samples.stations + stations)
-}
+// The sample event, with these stations after its own.
+fn followed_by(stations: [Station]) -> Event { older_event(samples.stations + stations) }
 
 const late = Station("X", samples.quake)
 
