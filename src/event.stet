@@ -1,9 +1,7 @@
-// An earthquake: its stations, where their readings put it, and which to ask for next.
+// An earthquake as it's stored, and each way in which it can change.
 import server/store
-import ./coverage { Bearing }
-import ./crust { Wave }
-import ./earth { Azimuth, Position }
-import ./locator { GridPoint, Location, Reading, Setup, min_stations }
+import ./earth { Position }
+import ./locator { Location, Reading, Setup, min_stations }
 import ./report
 import ./revision { Changes, Revision }
 import ./sites { share_site }
@@ -187,164 +185,4 @@ pub fn Event.revise(edit self, changes: Changes, by: Str, at: Moment) {
 // How much later the station's reading is than the location predicts.
 pub fn Event.residual_ms(self, station: Station) -> Int? {
   @setup.residual_ms(try @location, try station.reading())
-}
-
-pub fn Event.fits_badly(self, station: Station) -> Bool {
-  @residual_ms(station) is some(ms) and ms.abs() > @tolerance.units
-}
-
-// There would be no location even if every station that has no look yet gave a reading.
-fn Event.is_short(self) -> Bool {
-  @stations.count(station => station.looks.is_empty() or station.reading() is not none)
-    < min_stations
-}
-
-// Only a reopening is stored. So a reading that was blamed wrongly is cleared once later ones
-// vindicate it, and an "unreadable" stops waiting once the event can do without it.
-pub fn Event.needs_second_look(self, station: Station) -> Bool {
-  claim result == (station.is_reopened or (station.looks is [only] and @doubts(station, only)))
-
-  if station.is_reopened { return true }
-  station.looks.size == 1
-    and if station.reading() is none { @is_short() } else { @fits_badly(station) }
-}
-
-// The look fits badly, or says "unreadable" while fewer than four stations are left that haven't
-// been given up on.
-spec fn Event.doubts(self, station: Station, look: Look) -> Bool {
-  match look.answer {
-    :arrival(_) => @misses(station, look)
-    :unreadable => @stations.count(it => it.looks.last()?.answer != some(:unreadable)) < 4
-  }
-}
-
-// The look gives an arrival that's further than the tolerance from what the location predicts.
-spec fn Event.misses(self, station: Station, look: Look) -> Bool {
-  location = @location else return false
-  :arrival(arrival) = look.answer else return false
-  residual_ms = @setup.residual_ms(location, Reading { position: station.position, arrival })
-  not (-@tolerance.units <= residual_ms <= @tolerance.units)
-}
-
-// Where directions are measured from: the location, or until there is one, the rough position.
-pub fn Event.centre(self) -> Position {
-  if @location is some(location) { @setup.epicentre(location.point) } else { @setup.rough_position }
-}
-
-// The first wave to reach the station from under that centre.
-pub fn Event.wave_to(self, station: Station) -> Wave {
-  @setup.wave_from(@location?.point else GridPoint { east: 0, north: 0 }, station.position)
-}
-
-pub fn Event.bearing(self, station: Station) -> Bearing {
-  claim result.azimuth == match @location {
-    some(location) => @setup.epicentre(location.point).azimuth_to(station.position)
-    none => @setup.rough_position.azimuth_to(station.position)
-  }
-
-  centre = @centre()
-  metres = (centre.km_to(station.position) * 1000.0).round().to_int() else panic("it's finite")
-  Bearing { azimuth: centre.azimuth_to(station.position), distance_m: metres }
-}
-
-// In what follows, `claimed` has the codes of the stations that analysts are working on. Those
-// cover their directions already, or analysts who claim together would all be sent the same way.
-// A reading that's in doubt doesn't, so its second look competes on equal terms.
-fn Event.covers(self, station: Station, claimed: [Code]) -> Bool {
-  claim if claimed.has(station.code) {
-    result
-  } else if station.is_reopened {
-    not result
-  } else {
-    result == match station.looks {
-      [] => false
-      [only] => only.answer is :arrival(_) and not @misses(station, only)
-      else => station.looks.last()?.answer is some(:arrival(_))
-    }
-  }
-
-  claimed.has(station.code) or (station.reading() is not none and not @needs_second_look(station))
-}
-
-fn Event.covered(self, claimed: [Code]) -> List<Azimuth> {
-  claim every azimuth: Azimuth {
-    result.has(azimuth) == @stations.any(
-      station => @covers(station, claimed) and @bearing(station).azimuth == some(azimuth)
-    )
-  }
-
-  @stations
-    .filter(station => @covers(station, claimed))
-    .filter_map(station => @bearing(station).azimuth)
-}
-
-pub fn Event.wants_look(self, station: Station) -> Bool {
-  station.looks.is_empty() or @needs_second_look(station)
-}
-
-fn Event.is_available(self, station: Station, analyst: Str, claimed: [Code]) -> Bool {
-  claim if claimed.has(station.code) {
-    not result
-  } else if station.is_reopened {
-    result == every look in station.looks { look.analyst != analyst }
-  } else {
-    result == match station.looks {
-      [] => true
-      [only] => @doubts(station, only) and only.analyst != analyst
-      else => false
-    }
-  }
-
-  @wants_look(station) and station.accepts_look(analyst) and not claimed.has(station.code)
-}
-
-pub fn Event.next_station(self, analyst: Str, claimed: [Code]) -> Station? {
-  claim (result is not none) == @stations.any(station => @is_available(station, analyst, claimed))
-  claim if result is some(chosen) {
-    @stations.has(chosen) and @is_available(chosen, analyst, claimed)
-  }
-
-  claim if result is some(chosen) {
-    every other in @stations {
-      if @is_available(other, analyst, claimed) {
-        @gap_at(other, claimed) <= @gap_at(chosen, claimed)
-      }
-    }
-  }
-
-  // Nobody is sent to check their own work, or to repeat what a colleague is doing.
-  claim if result is some(chosen) {
-    not claimed.has(chosen.code) and every look in chosen.looks { look.analyst != analyst }
-  }
-
-  // While a station is unread and free, nobody is told that there's nothing to do.
-  claim if result is none {
-    every station in @stations { station.looks.size > 0 or claimed.has(station.code) }
-  }
-
-  // Nor is a reopened station kept from someone who could put it right.
-  claim if result is none {
-    every station in @stations {
-      if station.is_reopened and not claimed.has(station.code) {
-        station.looks.any(look => look.analyst == analyst)
-      }
-    }
-  }
-
-  // Nor is an event left without a location on one other analyst's word.
-  claim if result is none and @location is none and claimed.is_empty() {
-    every station in @stations {
-      if station.looks is [only] and only.answer is :unreadable { only.analyst == analyst }
-    }
-  }
-
-  available = @stations.filter(station => @is_available(station, analyst, claimed))
-  chosen = try coverage.choose(@covered(claimed), available.map(station => @bearing(station)))
-  available[chosen]
-}
-
-// The width of the uncovered arc that a station is in. One that has no direction is in none.
-spec fn Event.gap_at(self, station: Station, claimed: [Code]) -> Int {
-  direction = @bearing(station).azimuth else return 0
-  coverage.gap_around(@covered(claimed), direction).width()
 }

@@ -1,13 +1,8 @@
 import ./earth { Azimuth }
-import ./samples
+import ./samples { moved }
 
 type Slot = Int where 0 <= it < 6
 type Centimetres = Int where 0 <= it < 2000
-
-fn Position.moved(self, heading: Azimuth, metres: F64) -> Position {
-  (angle, km) = ((F64(heading) / 10.0).to_radians(), metres / 1000.0)
-  @compass().point(km * angle.sin(), km * angle.cos(), 0.0).position()
-}
 
 // A and B are put a known distance apart, so it doesn't come from `km_to`. The others are far off.
 test "anywhere on Earth and in the list, two stations are refused just if they're within 10 metres" (
@@ -17,9 +12,9 @@ test "anywhere on Earth and in the list, two stations are refused just if they'r
   slots: (Slot, Slot),
 ) {
   metres = (F64(apart) + 0.5) / 100.0  // never exactly 10, where rounding would decide
-  var stations = List.filled_by(5, at => ("S{at}", place.moved(heading, 1000.0 * F64(at + 1))))
+  var stations = List.filled_by(5, at => ("S{at}", moved(place, heading, F64(at + 1))))
   stations.insert(slots.0, ("A", place))
-  stations.insert(slots.1, ("B", place.moved(heading, metres)))
+  stations.insert(slots.1, ("B", moved(place, heading, metres / 1000.0)))
   sent = NewEvent {
     rough_latitude: 46.0,
     rough_longitude: -75.0,
@@ -46,13 +41,12 @@ test "anywhere on Earth, a late station is refused just if it's within 10 metres
   slot: Slot,
 ) {
   metres = (F64(apart) + 0.5) / 100.0
-  var stations =
-    List.filled_by(5, at => Station("S{at}", place.moved(heading, 1000.0 * F64(at + 1))))
+  var stations = List.filled_by(5, at => Station("S{at}", moved(place, heading, F64(at + 1))))
   stations.insert(slot, Station("A", place))
   var state = State {}
   state.events.put("e", Event("", samples.setup, 1, stations))
 
-  late = place.moved(heading, metres)
+  late = moved(place, heading, metres / 1000.0)
   if metres < 10.0 {
     expect save_station(edit state, "e", "B", late) fails error.Error { status: 400, .. }
   } else {

@@ -1,5 +1,6 @@
 // Claiming stations, answering for them and giving them back. `analyst` is always a member's id.
 import error
+import ./offers
 import ./state { Claim, State }
 import ./station { Code, Look }
 
@@ -53,7 +54,7 @@ pub fn claim_next(edit state: State, event_id: Str, analyst: Str, now: Moment) -
     match live_claim(old state, analyst, now) {
       some(held) => result == some(held)
       none => result?.station
-        == event.next_station(analyst, claimed_stations(old state, event_id, now))?.code
+        == offers.next_station(event, analyst, claimed_stations(old state, event_id, now))?.code
     }
   }
 
@@ -73,7 +74,7 @@ pub fn claim_next(edit state: State, event_id: Str, analyst: Str, now: Moment) -
     fail error.conflict("you hold a station of another event", code: "already_holding")
   }
 
-  station = try event.next_station(analyst, claimed_stations(state, event_id, now))
+  station = try offers.next_station(event, analyst, claimed_stations(state, event_id, now))
 
   // The station is available, so any claim that's still on it has expired.
   if state.claims.find(it => it.station, (event_id, station.code)) is some((late_analyst, _)) {

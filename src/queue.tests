@@ -2,6 +2,7 @@
 // have stations added and reopened under them. After each step, the queue is compared with a plain
 // model that knows who holds what and who has answered what.
 import ./crust { Layer }
+import ./directions
 import ./earth { Position }
 import ./event { Event, Seconds, older_event }
 import ./events
@@ -134,7 +135,7 @@ fn Sheet.readings(self) -> List<Reading> {
 // The residual comes from the model's own travel times.
 fn Sheet.is_doubted(self, at: At) -> Bool {
   (location, arrival) = (@event.location else return false, @arrival(at) else return false)
-  travel = @settings.travel(@event.centre(), @positions[at])
+  travel = @settings.travel(directions.centre(@event), @positions[at])
   @looks(at) == 1
     and (arrival - location.origin_time - travel).ms().abs() > @settings.tolerance_ms()
 }
@@ -154,7 +155,7 @@ fn Sheet.wants_look(self, at: At) -> Bool {
 
 // By the textbook formula, and not by the vectors in earth.
 fn Sheet.tenths_toward(self, at: At) -> Int {
-  (from, to) = (@event.centre(), @positions[at])
+  (from, to) = (directions.centre(@event), @positions[at])
   (a, b) = (from.latitude.to_radians(), to.latitude.to_radians())
   across = (to.longitude - from.longitude).to_radians()
   angle = (across.sin() * b.cos()).atan2(a.cos() * b.sin() - a.sin() * b.cos() * across.cos())
@@ -186,7 +187,7 @@ fn Model.due(self, id: EventId, analyst: Analyst) -> At? {
     turns = covering.map(it => (sheet.tenths_toward(it) - sheet.tenths_toward(at)).floor_mod(3600))
     (right, left) = (turns.min() else 1800, 3600 - (turns.max() else 1800))
     gap = if right == 0 { 0 } else { left + right }
-    (-gap, -min(left, right), sheet.event.centre().km_to(sheet.positions[at]), at)
+    (-gap, -min(left, right), directions.centre(sheet.event).km_to(sheet.positions[at]), at)
   })
 }
 

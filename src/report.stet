@@ -3,7 +3,9 @@ import json { Json }
 import server/members { Members }
 import ./coverage
 import ./crust { Depth, Layer, Phase }
+import ./directions
 import ./event { Event, Seconds }
+import ./looks
 import ./revision { Changes, Revision }
 import ./station { Code, Look, Station }
 
@@ -31,7 +33,7 @@ pub fn report_location(event: Event) -> LocationReport? {
   }
 
   location = try event.location
-  (readings, centre) = (event.readings(), event.centre())
+  (readings, centre) = (event.readings(), directions.centre(event))
   residuals = readings.map(reading => event.setup.residual_ms(location, reading))
   mean_square = residuals.sum(ms => (F64(ms) / 1000.0).powi(2)) / F64(readings.size)
   azimuths = readings.filter_map(reading => centre.azimuth_to(reading.position))
@@ -57,9 +59,9 @@ pub type StationStatus = unread | claimed | read | needs_second_look | fits_badl
 fn status_of(event: Event, station: Station, claimed: [Code]) -> StationStatus {
   if claimed.has(station.code) { return :claimed }
   if station.looks.is_empty() { return :unread }
-  if event.needs_second_look(station) { return :needs_second_look }
+  if looks.needs_second_look(event, station) { return :needs_second_look }
   if station.reading() is none { return :unreadable }
-  if event.fits_badly(station) { :fits_badly } else { :read }
+  if looks.fits_badly(event, station) { :fits_badly } else { :read }
 }
 
 pub data LookReport { analyst: Text, arrival: Moment?, answered_at: Moment }
@@ -96,7 +98,7 @@ fn report_station(
   claimed: [Code],
   people: Members,
 ) -> StationReport {
-  (bearing, wave) = (event.bearing(station), event.wave_to(station))
+  (bearing, wave) = (directions.bearing(event, station), directions.wave_to(event, station))
   StationReport {
     code: station.code,
     latitude: station.position.latitude,
@@ -155,7 +157,7 @@ pub fn report_event(id: Str, event: Event, claimed: [Code], people: Members) -> 
     grid_spacing_km: event.setup.grid_spacing_km,
     grid_steps: event.setup.grid_steps,
     tolerance_s: event.tolerance,
-    looks_wanted: event.stations.count(station => event.wants_look(station)),
+    looks_wanted: looks.count_wanted(event),
     location: report_location(event),
     stations: event.stations.map(station => report_station(event, station, claimed, people)),
     revisions: event.revisions.map(it => report_revision(it, people)),
@@ -167,8 +169,12 @@ pub data EventSummary { id: Text, name: Text, looks_wanted: Int, location: Locat
 pub fn summarize(id: Str, event: Event) -> EventSummary {
   claim (result.location is not none) == (event.stations.count(it => it.reading() is not none) >= 4)
 
-  looks_wanted = event.stations.count(station => event.wants_look(station))
-  EventSummary { id, name: event.name, looks_wanted, location: report_location(event) }
+  EventSummary {
+    id,
+    name: event.name,
+    looks_wanted: looks.count_wanted(event),
+    location: report_location(event),
+  }
 }
 
 pub LookReport is Json { writes_null = true }

@@ -1,8 +1,8 @@
-// Events for the tests to share.
-import ./earth { Position }
+// An event for the tests to share, and ways to work on it without a server.
+import ./earth { Azimuth, Position }
 import ./event { Event }
 import ./locator { Setup }
-import ./station { Station }
+import ./station { Answer, Look, Station }
 
 pub const setup = Setup {
   rough_position: Position { latitude: 46.0, longitude: -75.0 },
@@ -40,4 +40,27 @@ pub fn arrival_at(station: Position, epicentre: Position = quake) -> Moment {
   km = (outer * outer + inner * inner - 2.0 * outer * inner * angle.cos()).sqrt()
   ms = (km / setup.wave_speed_km_s * 1000.0).round().to_int() else panic("it's finite")
   origin_time + Duration.from_ms(ms)
+}
+
+pub fn index_of(event: Event, code: Str) -> Int {
+  event.find_station(code) else panic("no such station")
+}
+
+pub fn station_of(event: Event, code: Str) -> Station { event.stations[index_of(event, code)] }
+
+pub fn answer(edit event: Event, code: Str, given: Answer, analyst: Str = "ann") {
+  look = Look { analyst, answer: given, answered_at: origin_time + 1h }
+  event.record(index_of(event, code), look)
+}
+
+// Gives the station's true arrival, or one that's late by `error`.
+pub fn pick(edit event: Event, code: Str, error: Duration = 0s, analyst: Str = "ann") {
+  answer(edit event, code, :arrival(arrival_at(station_of(event, code).position) + error), analyst)
+}
+
+// The place that's this far off in this direction. It doesn't use `km_to` or `azimuth_to`, so a
+// test can check those by it.
+pub fn moved(from: Position, heading: Azimuth, km: F64) -> Position {
+  angle = (F64(heading) / 10.0).to_radians()
+  from.compass().point(km * angle.sin(), km * angle.cos(), 0.0).position()
 }

@@ -2,6 +2,7 @@
 import server/saved_state { Tx }
 import server/store
 import ./event { Event }
+import ./offers
 import ./queue
 import ./report
 import ./revision { Changes, Revision }
@@ -201,8 +202,8 @@ spec fn new_claims_were_chosen(before: State, after: State, now: Moment) -> Bool
 
 spec fn is_chosen(event: Event, analyst: Str, claimed: [Code], code: Str) -> Bool {
   claimed.size <= Size.max_items()
-    and event.next_station(analyst, claimed) returns _
-    and event.next_station(analyst, claimed)?.code == code
+    and offers.next_station(event, analyst, claimed) returns _
+    and offers.next_station(event, analyst, claimed)?.code == code
 }
 
 pub proof fn new_state_is_valid() {
