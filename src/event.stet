@@ -1,17 +1,14 @@
 // An earthquake as it's stored, and each way in which it can change.
 import server/store
 import ./earth { Position }
+import ./location_report { LocationReport }
 import ./locator { Location, Reading, Setup, min_stations }
-import ./report
 import ./revision { Changes, Revision }
+import ./settings { Name, Settings, Tolerance }
 import ./sites { share_site }
 import ./station { Code, Look, Station }
 
 pub const max_stations = 200
-
-pub type Name = Text where it.size <= 200
-pub type Seconds = Decimal(3)
-pub type Tolerance = Seconds where 0 < it <= 3600
 
 pub type Event {
   pub readonly name: Name,
@@ -101,6 +98,26 @@ fn readings_of(stations: [Station]) -> List<Reading> {
 
 pub fn Event.readings(self) -> List<Reading> { readings_of(@stations) }
 
+pub fn Event.settings(self) -> Settings {
+  claim identical((result.name, result.setup, result.tolerance), (@name, @setup, @tolerance))
+
+  Settings { name: @name, setup: @setup, tolerance: @tolerance }
+}
+
+pub fn Event.reported_location(self) -> LocationReport? {
+  claim (result is not none) == (@stations.count(it => it.reading() is not none) >= 4)
+  claim if result is some(reported) {
+    reported.station_count == @stations.count(it => it.reading() is not none)
+  }
+
+  LocationReport(@setup, try @location, @readings())
+}
+
+// How much later the station's reading is than the location predicts.
+pub fn Event.residual_ms(self, station: Station) -> Int? {
+  @setup.residual_ms(try @location, try station.reading())
+}
+
 pub fn Event.find_station(self, code: Str) -> Int? {
   @stations.find_where(station => station.code == code)
 }
@@ -157,32 +174,19 @@ pub type BadLayers {}
 
 // Changes the settings, notes what they were, and locates the event afresh.
 pub fn Event.revise(edit self, changes: Changes, by: Str, at: Moment) {
-  claim fails == (changes.applied_to((old self).setup) is none)
+  claim fails == (changes.applied_to((old self).settings()) is none)
   claim if fails { identical(self, old self) }
   claim if succeeds {
-    @name == (changes.name else old @name)
-      and @tolerance == (changes.tolerance_s else old @tolerance)
-      and changes.applied_to(old @setup) == some(@setup)
+    changes.applied_to((old self).settings()) == some(@settings())
   }
 
   claim identical(@stations, old @stations)
   claim if (old self).is_up_to_date() { @is_up_to_date() }
 
-  var revised = Event {
-    ..self,
-    name: changes.name else @name,
-    setup: changes.applied_to(@setup) else fail BadLayers {},
-    tolerance: changes.tolerance_s else @tolerance,
-  }
-
-  was = revision.replaced(self, revised)
+  revised = changes.applied_to(@settings()) else fail BadLayers {}
+  was = revision.replaced(@settings(), revised)
   if was == Changes {} { return }
-  revised.revisions.push(Revision { by, at, was, location: report.report_location(self) })
-  revised.location = locator.locate(revised.setup, revised.readings())
-  self = revised
-}
-
-// How much later the station's reading is than the location predicts.
-pub fn Event.residual_ms(self, station: Station) -> Int? {
-  @setup.residual_ms(try @location, try station.reading())
+  @revisions.push(Revision { by, at, was, location: @reported_location() })
+  (@name, @setup, @tolerance) = (revised.name, revised.setup, revised.tolerance)
+  @location = locator.locate(@setup, @readings())
 }

@@ -5,11 +5,12 @@ import server/http { Created, Request, Response, SignedIn, Staff }
 import server/verbs { Verbs }
 import ./crust { Depth, Layers, WaveSpeed }
 import ./earth { Latitude, Longitude, Position }
-import ./event { BadAddition, BadLayers, BadStations, Event, Name, Tolerance, max_stations }
+import ./event { BadAddition, BadLayers, BadStations, Event, max_stations }
 import ./locator { GridSpacing, GridSteps, Setup, min_stations }
 import ./queue
 import ./report { EventReport, EventSummary }
 import ./revision { Changes }
+import ./settings { Name, Tolerance }
 import ./sites { site_metres }
 import ./state { State, database }
 import ./station { Code, NoLook, Station }
@@ -101,7 +102,8 @@ fn revise(caller: Staff<Text>, request: Request, id: Str, changes: Changes) -> R
 pub fn save_revision(edit state: State, id: Str, changes: Changes, by: Str, now: Moment) {
   // Any stored event can be revised, so long as its layers end up in order.
   claim succeeds
-    == ((old state).events.row(id) is some(before) and changes.applied_to(before.setup) is not none)
+    == ((old state).events.row(id) is some(before)
+      and changes.applied_to(before.settings()) is not none)
 
   // No claim, answer or other event is touched.
   claim identical(state.claims, (old state).claims)

@@ -1,7 +1,7 @@
-import ./event { Seconds, Tolerance }
 import ./offers { next_code }
 import ./revision { Changes }
 import ./samples { answer, new_event, pick, station_of }
+import ./settings { Seconds, Tolerance }
 
 fn doubted(event: Event) -> List<Text> {
   event.stations.filter(it => needs_second_look(event, it)).map(it => Text(it.code))

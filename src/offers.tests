@@ -1,7 +1,6 @@
 import ./earth { Position }
 import ./event { older_event }
 import ./locator { GridPoint, Location, Reading, Setup }
-import ./report
 import ./samples { answer, index_of, new_event, origin_time, pick, station_of }
 
 pub fn next_code(event: Event, claimed: [Code] = [], analyst: Str = "ann") -> Text {
@@ -92,7 +91,7 @@ test "anywhere on Earth, offers and the reported gap follow where the stations r
     arrival = origin_time - Duration.from_ms(setup.residual_ms(truth, too_early))
     answer(edit event, stations[at].code, :arrival(arrival))
     done.push(spots[at])
-    if report.report_location(event) is some(reported) {
+    if event.reported_location() is some(reported) {
       expect event.location == truth
       expect reported.gap_deg.units
         == coverage.azimuthal_gap(done.filter_map(spot => spot.direction()))

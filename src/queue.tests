@@ -4,12 +4,13 @@
 import ./crust { Layer }
 import ./directions
 import ./earth { Position }
-import ./event { Event, Seconds, older_event }
+import ./event { Event, older_event }
 import ./events
 import ./locator { Reading, Setup }
 import ./report
 import ./revision { Changes }
 import ./samples
+import ./settings { Seconds }
 import ./station { Answer, Station }
 
 type Analyst = ann | bo | cy

@@ -1,58 +1,16 @@
 // What clients are told about an event.
 import json { Json }
 import server/members { Members }
-import ./coverage
-import ./crust { Depth, Layer, Phase }
+import ./crust { Layer, Phase }
 import ./directions
-import ./event { Event, Seconds }
+import ./event { Event }
+import ./location_report { LocationReport, Tenths }
 import ./looks
 import ./revision { Changes, Revision }
+import ./settings { Seconds }
 import ./station { Code, Look, Station }
 
-pub type Degrees = Decimal(5)  // about a metre
-pub type Tenths = Decimal(1)
 pub type Kilometres = Decimal(3)
-
-// A revision stores one of these.
-pub data LocationReport {
-  latitude: Degrees,
-  longitude: Degrees,
-  depth_km: Depth,
-  origin_time: Moment,
-  misfit_s: Seconds,  // the mean absolute residual, which the search makes least
-  rms_s: Seconds,
-  station_count: Int,
-  gap_deg: Tenths,
-  is_on_grid_edge: Bool,
-}
-
-pub fn report_location(event: Event) -> LocationReport? {
-  claim (result is not none) == (event.stations.count(it => it.reading() is not none) >= 4)
-  claim if result is some(reported) {
-    reported.station_count == event.stations.count(it => it.reading() is not none)
-  }
-
-  location = try event.location
-  (readings, centre) = (event.readings(), directions.centre(event))
-  residuals = readings.map(reading => event.setup.residual_ms(location, reading))
-  mean_square = residuals.sum(ms => (F64(ms) / 1000.0).powi(2)) / F64(readings.size)
-  azimuths = readings.filter_map(reading => centre.azimuth_to(reading.position))
-  LocationReport {
-    latitude: rounded<Degrees>(centre.latitude),
-    longitude: rounded<Degrees>(centre.longitude),
-    depth_km: event.setup.depth_km,
-    origin_time: location.origin_time,
-    misfit_s: Seconds.units(residuals.sum(ms => ms.abs())).div(readings.size, :half_even),
-    rms_s: rounded<Seconds>(mean_square.sqrt()),
-    station_count: readings.size,
-    gap_deg: Tenths.units(coverage.azimuthal_gap(azimuths)),
-    is_on_grid_edge: event.setup.is_on_edge(location.point),
-  }
-}
-
-fn rounded<D: Decimal>(value: F64) -> D {
-  D.from_float(value, :half_even) else panic("angles and residuals fit a decimal")
-}
 
 pub type StationStatus = unread | claimed | read | needs_second_look | fits_badly | unreadable
 
@@ -158,7 +116,7 @@ pub fn report_event(id: Str, event: Event, claimed: [Code], people: Members) -> 
     grid_steps: event.setup.grid_steps,
     tolerance_s: event.tolerance,
     looks_wanted: looks.count_wanted(event),
-    location: report_location(event),
+    location: event.reported_location(),
     stations: event.stations.map(station => report_station(event, station, claimed, people)),
     revisions: event.revisions.map(it => report_revision(it, people)),
   }
@@ -173,7 +131,7 @@ pub fn summarize(id: Str, event: Event) -> EventSummary {
     id,
     name: event.name,
     looks_wanted: looks.count_wanted(event),
-    location: report_location(event),
+    location: event.reported_location(),
   }
 }
 

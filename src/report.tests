@@ -1,56 +1,7 @@
-import ./locator { GridPoint }
-import ./samples { arrival_at, origin_time }
-
-// Every station has read a quake at a grid point exactly, but for N, which is late by `error`.
-fn event_at(point: GridPoint, error: Duration) -> Event {
-  var event = samples.new_event()
-  for at, station in samples.stations {
-    exact = arrival_at(station.position, samples.setup.epicentre(point))
-    arrival = if station.code == "N" { exact + error } else { exact }
-    event.record(at, Look { analyst: "ann", answer: :arrival(arrival), answered_at: arrival })
-  }
-
-  event
-}
-
-test "the misfit is the mean absolute residual, and the RMS is given beside it" {
-  event = event_at(GridPoint { east: 0, north: 10 }, each(4s, -4s))
-  expect report_location(event) == LocationReport {
-    latitude: 46.08993,  // A degree is 111.195 km.
-    longitude: -75,
-    depth_km: 10.0,
-    origin_time,
-    misfit_s: 0.5,  // 4 / 8
-    rms_s: 1.414,   // the root of 16 / 8
-    station_count: 8,
-    gap_deg: 55.7,  // from W, at 261.1 degrees, to NW, at 316.8
-    is_on_grid_edge: false,
-  }
-}
-
-test "a station at the location doesn't narrow the gap" {
-  here = samples.setup.rough_position
-  northern = samples.stations.filter(station => station.position.latitude > here.latitude)
-  stations = northern + [Station("HERE", here)]
-  var event = Event("", samples.setup, 1, stations)
-  for at, station in stations {
-    arrival = arrival_at(station.position, here)
-    event.record(at, Look { analyst: "ann", answer: :arrival(arrival), answered_at: arrival })
-  }
-
-  // There's no reading from NE, at 43.8 degrees, round by the south to NW, at 321.4.
-  expect event.location?.point == GridPoint { east: 0, north: 0 }
-  expect report_location(event)?.gap_deg == 277.6
-}
-
-test "a location on the grid's edge says so" {
-  (east, north) = each((-20, 3), (20, 3), (3, -20), (3, 20))
-  expect report_location(event_at(GridPoint { east, north }, 0s))?.is_on_grid_edge == true
-  expect report_location(event_at(GridPoint { east: 19, north: -19 }, 0s))?.is_on_grid_edge == false
-}
+import ./samples { answer, new_event, station_of }
 
 test "an unreadable station is shown as one" {
-  var event = samples.new_event()
-  event.record(0, Look { analyst: "ann", answer: :unreadable, answered_at: origin_time })
-  expect status_of(event, event.stations[0], []) == :unreadable
+  var event = new_event()
+  answer(edit event, "NE", :unreadable)
+  expect status_of(event, station_of(event, "NE"), []) == :unreadable
 }

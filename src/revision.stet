@@ -2,9 +2,9 @@
 import json { Json }
 import ./crust { Depth, Layers, WaveSpeed }
 import ./earth { Latitude, Longitude, Position }
-import ./event { Event, Name, Tolerance }
+import ./location_report { LocationReport }
 import ./locator { GridSpacing, GridSteps, Setup }
-import ./report { LocationReport }
+import ./settings { Name, Settings, Tolerance }
 
 // Values for some of an event's settings: those that a revision asks for, or those that it
 // replaced.
@@ -27,33 +27,37 @@ pub Changes is Json { null_is_none = false }
 pub data Revision { by: Text, at: Moment, was: Changes, location: LocationReport? }
 
 // Returns none if the layers would be out of order.
-pub fn Changes.applied_to(self, setup: Setup) -> Setup? {
-  wave_speed_km_s = @wave_speed_km_s else setup.wave_speed_km_s
-  layers = @layers else setup.layers
+pub fn Changes.applied_to(self, current: Settings) -> Settings? {
+  claim if result is some(revised) {
+    revised.name == (@name else current.name)
+      and revised.tolerance == (@tolerance_s else current.tolerance)
+  }
+
+  was = current.setup
+  wave_speed_km_s = @wave_speed_km_s else was.wave_speed_km_s
+  layers = @layers else was.layers
   if not crust.are_in_order(wave_speed_km_s, layers) { return none }
-  Setup {
+  setup = Setup {
     rough_position: Position {
-      latitude: @rough_latitude else setup.rough_position.latitude,
-      longitude: @rough_longitude else setup.rough_position.longitude,
+      latitude: @rough_latitude else was.rough_position.latitude,
+      longitude: @rough_longitude else was.rough_position.longitude,
     },
-    depth_km: @depth_km else setup.depth_km,
+    depth_km: @depth_km else was.depth_km,
     wave_speed_km_s,
-    grid_spacing_km: @grid_spacing_km else setup.grid_spacing_km,
-    grid_steps: @grid_steps else setup.grid_steps,
+    grid_spacing_km: @grid_spacing_km else was.grid_spacing_km,
+    grid_steps: @grid_steps else was.grid_steps,
     layers,
   }
+
+  Settings { name: @name else current.name, setup, tolerance: @tolerance_s else current.tolerance }
 }
 
 // The earlier values of just the settings that differ.
-pub fn replaced(earlier: Event, later: Event) -> Changes {
-  claim (result == Changes {})
-    == ((earlier.name, earlier.setup, earlier.tolerance)
-      == (later.name, later.setup, later.tolerance))
+pub fn replaced(earlier: Settings, later: Settings) -> Changes {
+  claim (result == Changes {}) == (earlier == later)
 
   // Nothing is lost, since sending them back would restore the earlier settings.
-  claim result.applied_to(later.setup) == some(earlier.setup)
-    and (result.name else later.name) == earlier.name
-    and (result.tolerance_s else later.tolerance) == earlier.tolerance
+  claim result.applied_to(later) == some(earlier)
 
   (was, now) = (earlier.setup, later.setup)
   Changes {

@@ -4,7 +4,6 @@ import server/store
 import ./event { Event }
 import ./offers
 import ./queue
-import ./report
 import ./revision { Changes, Revision }
 import ./role { Role }
 import ./sites
@@ -139,9 +138,9 @@ pub State is saved_state.Stored {
     revised_openly = events.all_changes(before.events, (_, was, now) => {
       later = now else return true
       earlier = was else return later.revisions.is_empty()
-      replaced = revision.replaced(earlier, later)
+      replaced = revision.replaced(earlier.settings(), later.settings())
       if replaced == Changes {} { return later.revisions == earlier.revisions }
-      location = report.report_location(earlier)
+      location = earlier.reported_location()
       noted = Revision { by: tx.user_id, at: tx.now, was: replaced, location }
       tx.role >= Role.seismologist.rank and later.revisions == earlier.revisions + [noted]
     })
