@@ -22,6 +22,19 @@ pub data Setup {
   layers: Layers = [],
 } where crust.are_in_order(wave_speed_km_s, layers)
 
+// Returns none if the layers are out of order.
+pub fn Setup.checked(
+  rough_position: Position,
+  depth_km: Depth,
+  wave_speed_km_s: WaveSpeed,
+  grid_spacing_km: GridSpacing,
+  grid_steps: GridSteps,
+  layers: Layers,
+) -> Setup? {
+  if not crust.are_in_order(wave_speed_km_s, layers) { return none }
+  Setup { rough_position, depth_km, wave_speed_km_s, grid_spacing_km, grid_steps, layers }
+}
+
 // When the first wave reached a station.
 pub data Reading { position: Position, arrival: Moment }
 

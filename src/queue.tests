@@ -4,8 +4,8 @@
 import ./crust { Layer }
 import ./directions
 import ./earth { Position }
+import ./edits
 import ./event { Event, older_event }
-import ./events
 import ./locator { Reading, Setup }
 import ./report
 import ./revision { Changes }
@@ -250,7 +250,7 @@ fn revise(edit state: State, edit model: Model, id: EventId, settings: Settings)
   (setup, earlier) = (settings.setup(), copy sheet.event)
   tolerance_s = Seconds.units(settings.tolerance_ms())
   changes = Changes { layers: setup.layers, grid_steps: setup.grid_steps, tolerance_s }
-  events.save_revision(edit state, id.name, changes, "sam", model.now)
+  edits.revise(edit state, id.name, changes, "sam", model.now)
   sheet.event = state.events.get(id.name) else panic("the event is there")
 
   if settings != sheet.settings { sheet.revision_count += 1 }
@@ -265,7 +265,7 @@ fn add_station(edit state: State, edit model: Model, id: EventId, site: Site) {
   (code, earlier) = (code_of(sheet.positions.size), copy sheet.event)
   position = Position { latitude: site.latitude, longitude: site.longitude }
   if sheet.positions.has(position) {
-    expect events.save_station(edit state, id.name, code, position) fails error.Error {
+    expect edits.add_station(edit state, id.name, code, position) fails error.Error {
       status: 400,
       ..,
     }
@@ -273,7 +273,7 @@ fn add_station(edit state: State, edit model: Model, id: EventId, site: Site) {
     return
   }
 
-  events.save_station(edit state, id.name, code, position)
+  edits.add_station(edit state, id.name, code, position)
   sheet.positions.push(position)
   sheet.event = state.events.get(id.name) else panic("the event is there")
   expect sheet.event.stations == earlier.stations + [Station(code, position)]
@@ -286,16 +286,16 @@ fn reopen(edit state: State, edit model: Model, id: EventId, at: At) {
   if sheet.looks(at) == 0 {
     code = code_of(at)
     if at < sheet.positions.size {
-      expect events.save_reopening(edit state, id.name, code) fails error.Error { status: 409, .. }
+      expect edits.reopen(edit state, id.name, code) fails error.Error { status: 409, .. }
     } else {
-      expect events.save_reopening(edit state, id.name, code) fails error.Error { status: 404, .. }
+      expect edits.reopen(edit state, id.name, code) fails error.Error { status: 404, .. }
     }
 
     return
   }
 
   earlier = copy sheet.event
-  events.save_reopening(edit state, id.name, code_of(at))
+  edits.reopen(edit state, id.name, code_of(at))
   sheet.event = state.events.get(id.name) else panic("the event is there")
   if sheet.reopened.has(at) { expect sheet.event == earlier }
   sheet.reopened.push_unique(at)

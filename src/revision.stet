@@ -34,20 +34,17 @@ pub fn Changes.applied_to(self, current: Settings) -> Settings? {
   }
 
   was = current.setup
-  wave_speed_km_s = @wave_speed_km_s else was.wave_speed_km_s
-  layers = @layers else was.layers
-  if not crust.are_in_order(wave_speed_km_s, layers) { return none }
-  setup = Setup {
-    rough_position: Position {
+  setup = try Setup.checked(
+    Position {
       latitude: @rough_latitude else was.rough_position.latitude,
       longitude: @rough_longitude else was.rough_position.longitude,
     },
-    depth_km: @depth_km else was.depth_km,
-    wave_speed_km_s,
-    grid_spacing_km: @grid_spacing_km else was.grid_spacing_km,
-    grid_steps: @grid_steps else was.grid_steps,
-    layers,
-  }
+    @depth_km else was.depth_km,
+    @wave_speed_km_s else was.wave_speed_km_s,
+    @grid_spacing_km else was.grid_spacing_km,
+    @grid_steps else was.grid_steps,
+    @layers else was.layers,
+  )
 
   Settings { name: @name else current.name, setup, tolerance: @tolerance_s else current.tolerance }
 }

@@ -1,8 +1,8 @@
 // These tests break each rule in `State.rules` on purpose. The routes never do, so nothing else
 // would notice if a rule were weakened or removed.
 import ./crust { Depth }
+import ./edits
 import ./event { older_event }
-import ./events
 import ./locator { Setup }
 import ./samples
 import ./station { Answer, Look }
@@ -29,13 +29,7 @@ test "a new event's stations are at different sites, and an older event's needn'
   twinned.record(3, Look { analyst: "ann", answer: :unreadable, answered_at: Moment.epoch() })
   expect is_allowed(before, "ann", :analyst, state => state.events.put("e", twinned))
   expect is_allowed(before, "sam", :seismologist, state => {
-    events.save_revision(
-      edit state,
-      "e",
-      Changes { depth_km: 5.0 },
-      "sam",
-      Moment.epoch(),
-    ) catch _ {
+    edits.revise(edit state, "e", Changes { depth_km: 5.0 }, "sam", Moment.epoch()) catch _ {
       panic("the revision is valid")
     }
   })

@@ -48,9 +48,9 @@ test "anywhere on Earth, a late station is refused just if it's within 10 metres
 
   late = moved(place, heading, metres / 1000.0)
   if metres < 10.0 {
-    expect save_station(edit state, "e", "B", late) fails error.Error { status: 400, .. }
+    expect add_station(edit state, "e", "B", late) fails error.Error { status: 400, .. }
   } else {
-    save_station(edit state, "e", "B", late)
+    add_station(edit state, "e", "B", late)
     expect state.events.get("e")?.stations == stations + [Station("B", late)]
   }
 }
