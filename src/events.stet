@@ -5,7 +5,6 @@ import server/http { Created, Request, Response, SignedIn, Staff }
 import server/members { Members }
 import server/verbs { Verbs }
 import ./edits { NewEvent, NewStation }
-import ./queue
 import ./report { EventReport, EventSummary }
 import ./revision { Changes }
 import ./state { State, database }
@@ -58,7 +57,7 @@ fn show(_: SignedIn<Text>, id: Str) -> EventReport {
 
 fn report_on(state: State, id: Str, now: Moment, people: Members) -> EventReport {
   found = error.found(state.events.get(id))
-  report.report_event(id, found, queue.claimed_stations(state, id, now), people)
+  report.report_event(id, found, state.claimed_stations(id, now), people)
 }
 
 type PageSize = Int where 1 <= it <= 200

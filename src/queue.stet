@@ -2,36 +2,9 @@
 import error
 import ./offers
 import ./state { Claim, State }
-import ./station { Code, Look }
+import ./station { Look }
 
 const claim_lifetime = 30m
-
-// The stations of an event that somebody is working on.
-pub fn claimed_stations(state: State, event_id: Str, now: Moment) -> List<Code> {
-  claim every analyst: Text {
-    if state.claims.row(analyst) is some(held) and is_live_on(held, event_id, now) {
-      result.has(held.station)
-    }
-  }
-
-  claim every code in result {
-    any _, held in state.claims.contents() {
-      is_live_on(held, event_id, now) and held.station == code
-    }
-  }
-
-  on_event = state.claims.all_by(it => it.station).under(event_id).values()
-  prove every held in on_event { held.event_id == event_id }
-  prove every held in on_event {
-    any _, row in state.claims.contents() { identical(row, held) }
-  }
-
-  on_event.filter(held => held.is_live(now)).map(held => held.station)
-}
-
-spec fn is_live_on(held: Claim, event_id: Str, now: Moment) -> Bool {
-  held.event_id == event_id and now < held.expires_at
-}
 
 spec fn live_claim(state: State, analyst: Str, now: Moment) -> Claim? {
   held = try state.claims.row(analyst)
@@ -54,7 +27,7 @@ pub fn claim_next(edit state: State, event_id: Str, analyst: Str, now: Moment) -
     match live_claim(old state, analyst, now) {
       some(held) => result == some(held)
       none => result?.station
-        == offers.next_station(event, analyst, claimed_stations(old state, event_id, now))?.code
+        == offers.next_station(event, analyst, (old state).claimed_stations(event_id, now))?.code
     }
   }
 
@@ -74,7 +47,7 @@ pub fn claim_next(edit state: State, event_id: Str, analyst: Str, now: Moment) -
     fail error.conflict("you hold a station of another event", code: "already_holding")
   }
 
-  station = try offers.next_station(event, analyst, claimed_stations(state, event_id, now))
+  station = try offers.next_station(event, analyst, state.claimed_stations(event_id, now))
 
   // The station is available, so any claim that's still on it has expired.
   if state.claims.find(it => it.station, (event_id, station.code)) is some((late_analyst, _)) {
@@ -123,6 +96,8 @@ pub fn answer(edit state: State, event_id: Str, code: Str, look: Look) {
     fail error.with_field(error.bad_request("an arrival can't be in the future"), "arrival")
   }
 
+  // `State.has_sound_claims` shows that the `require` holds, but this function isn't given that.
+  // allow(slow-guard): it loops over one station's looks, which is little beside the grid search
   event.record(at, look)
   state.events.put(event_id, event)
   state.claims.remove(look.analyst)

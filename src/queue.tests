@@ -343,7 +343,7 @@ fn expect_agreement(state: State, model: Model) {
     (summary, count) = (report.summarize(id.name, sheet.event), sheet.readings().size)
     expect summary.location?.station_count == if count >= 4 { count } else { none }
     expect summary.looks_wanted == sheet.everywhere().count(at => sheet.wants_look(at))
-    expect claimed_stations(state, id.name, model.now).map(code => Text(code)).sorted()
+    expect state.claimed_stations(id.name, model.now).map(code => Text(code)).sorted()
       == sheet.everywhere().filter(at => model.is_held(id, at)).map(at => code_of(at)).sorted()
   }
 

@@ -3,7 +3,6 @@ import server/saved_state { Tx }
 import server/store
 import ./event { Event }
 import ./offers
-import ./queue
 import ./revision { Changes, Revision }
 import ./role { Role }
 import ./sites
@@ -33,6 +32,31 @@ pub State is store.Tables
 
 pub fn State.holds(self, analyst: Str, event_id: Str, code: Str) -> Bool {
   @claims.get(analyst) is some(held) and held.event_id == event_id and held.station == code
+}
+
+// The stations of an event that somebody is working on.
+pub fn State.claimed_stations(self, event_id: Str, now: Moment) -> List<Code> {
+  claim every analyst: Text {
+    if @claims.row(analyst) is some(held) and is_live_on(held, event_id, now) {
+      result.has(held.station)
+    }
+  }
+
+  claim every code in result {
+    any _, held in @claims.contents() { is_live_on(held, event_id, now) and held.station == code }
+  }
+
+  on_event = @claims.all_by(it => it.station).under(event_id).values()
+  prove every held in on_event { held.event_id == event_id }
+  prove every held in on_event {
+    any _, row in @claims.contents() { identical(row, held) }
+  }
+
+  on_event.filter(held => held.is_live(now)).map(held => held.station)
+}
+
+spec fn is_live_on(held: Claim, event_id: Str, now: Moment) -> Bool {
+  held.event_id == event_id and now < held.expires_at
 }
 
 pub const database = saved_state.Database<State>.new()
@@ -188,13 +212,8 @@ spec fn new_claims_were_chosen(before: State, after: State, now: Moment) -> Bool
     if after.claims.row(analyst) is some(held)
         and not before.holds(analyst, held.event_id, held.station) {
       before.events.row(held.event_id) is some(event)
-        and queue.claimed_stations(before, held.event_id, now) returns _
-        and is_chosen(
-          event,
-          analyst,
-          queue.claimed_stations(before, held.event_id, now),
-          held.station,
-        )
+        and before.claimed_stations(held.event_id, now) returns _
+        and is_chosen(event, analyst, before.claimed_stations(held.event_id, now), held.station)
     }
   }
 }
