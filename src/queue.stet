@@ -81,6 +81,18 @@ pub fn answer(edit state: State, event_id: Str, code: Str, look: Look) {
       }
   }
 
+  // It ends any reopening of that station alone, and revises nothing. `State.rules` needs this.
+  claim if succeeds and (old state).events.row(event_id) is some(before) {
+    state.events.row(event_id) is some(after)
+      and (after.name, after.setup, after.tolerance)
+        == (before.name, before.setup, before.tolerance)
+      and after.revisions == before.revisions
+      and after.stations.size == before.stations.size
+      and every at, station in after.stations {
+        station.is_reopened == (before.stations[at].is_reopened and station.code != code)
+      }
+  }
+
   claim if succeeds {
     state.claims.row(look.analyst) is none
       and state.claims.differs_only_at((old state).claims, look.analyst)

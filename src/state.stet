@@ -64,124 +64,172 @@ pub const database = saved_state.Database<State>.new()
 pub State is saved_state.Stored {
   keeps_members = true
 
+  // The first ten are checked on every write, and proved of every route too. Their order means
+  // nothing to the server, but it has mattered to the prover, so run `stet prove` if you change it.
   fn rules(before: State, after: State, edit tx: Tx) {
-    State { events, claims } = after  // A new table won't compile until it's listed here.
+    State { events: _, claims: _ } = after  // A new table won't compile until it's listed here.
 
-    entered_by_seismologist = events.all_changes(before.events, (_, was, _) => {
-      was is not none or tx.role >= Role.seismologist.rank
-    })
+    // Stations and their answers.
+    new_stations_have_their_own_sites(before, after, edit tx)
+    history_is_never_rewritten(before, after, edit tx)
+    only_the_holder_answers(before, after, edit tx)
+    a_reopened_station_waits_for_its_answer(before, after, edit tx)
 
-    kept_entered_by_seismologist =
-      tx.keeps_rule("only a seismologist enters an event", entered_by_seismologist)
-    proved require kept_entered_by_seismologist
+    // Claims.
+    only_its_analyst_changes_a_claim(before, after, edit tx)
+    nobody_claims_what_they_have_read(before, after, edit tx)
 
-    added_by_seismologist = events.all_changes(before.events, (_, was, now) => {
-      (earlier, later) = (was else return true, now else return true)
-      later.stations.size <= earlier.stations.size or tx.role >= Role.seismologist.rank
-    })
+    // What takes a seismologist.
+    only_a_seismologist_enters_an_event(before, after, edit tx)
+    only_a_seismologist_adds_a_station(before, after, edit tx)
+    only_a_seismologist_reopens_a_station(before, after, edit tx)
+    only_a_seismologist_revises_and_it_is_noted(before, after, edit tx)
 
-    kept_added_by_seismologist =
-      tx.keeps_rule("only a seismologist adds a station", added_by_seismologist)
-    proved require kept_added_by_seismologist
-
-    sites_separate = events.all_changes(before.events, (_, was, now) => {
-      later = now else return true
-      sites.find_shared(later.stations, first: was?.stations.size else 0) is none
-    })
-
-    kept_sites_separate = tx.keeps_rule("a new station is at a site of its own", sites_separate)
-    proved require kept_sites_separate
-
-    history_intact = events.all_changes(before.events, (_, was, now) => {
-      earlier = was else return true
-      now is some(later) and keeps_history(earlier, later)
-    })
-
-    kept_history_intact =
-      tx.keeps_rule("an event and its answers are never removed or rewritten", history_intact)
-    proved require kept_history_intact
-
-    answered_by_holder = events.all_changes(before.events, (id, was, now) => {
-      later = now else return true
-      every at, station in later.stations {
-        known = was?.stations.get(at)?.looks.size else 0
-        every i in known..station.looks.size {
-          station.looks[i].analyst == tx.user_id and before.holds(tx.user_id, id, station.code)
-        }
-      }
-    })
-
-    kept_answered_by_holder =
-      tx.keeps_rule("only a station's holder answers for it, in their own name", answered_by_holder)
-    proved require kept_answered_by_holder
-
-    reopened_by_seismologist = events.all_changes(before.events, (_, was, now) => {
-      later = now else return true
-      tx.role >= Role.seismologist.rank or every at, station in later.stations {
-        not station.is_reopened or was?.stations.get(at)?.is_reopened == true
-      }
-    })
-
-    kept_reopened_by_seismologist =
-      tx.keeps_rule("only a seismologist reopens a station", reopened_by_seismologist)
-    proved require kept_reopened_by_seismologist
-
-    waits_for_answer = events.all_changes(before.events, (_, was, now) => {
-      (earlier, later) = (was else return true, now else return true)
-      every at, station in earlier.stations {
-        not station.is_reopened
-          or (later.stations.get(at) is some(next)
-            and next.is_reopened == (next.looks.size == station.looks.size))
-      }
-    })
-
-    kept_waits_for_answer =
-      tx.keeps_rule("a reopened station waits until it's answered, and no longer", waits_for_answer)
-    proved require kept_waits_for_answer
-
-    claims_respected = claims.all_changes(before.claims, (analyst, was, now) => {
-      analyst == tx.user_id or (now is none and was is some(held) and held.expires_at <= tx.now)
-    })
-
-    kept_claims_respected =
-      tx.keeps_rule("only its analyst changes a claim, until it expires", claims_respected)
-    proved require kept_claims_respected
-
-    fresh_eyes = claims.all_changes(before.claims, (analyst, _, now) => {
-      held = now else return true
-      events.get(held.event_id) is some(event) and event.stations.all(station => {
-        station.code != held.station or station.looks.all(look => look.analyst != analyst)
-      })
-    })
-
-    kept_fresh_eyes = tx.keeps_rule("nobody claims a station that they've already read", fresh_eyes)
-    proved require kept_fresh_eyes
-
-    // This comes last, since what it says about locations gets in the way of the other rules'
-    // proofs.
-    revised_openly = events.all_changes(before.events, (_, was, now) => {
-      later = now else return true
-      earlier = was else return later.revisions.is_empty()
-      replaced = revision.replaced(earlier.settings(), later.settings())
-      if replaced == Changes {} { return later.revisions == earlier.revisions }
-      location = earlier.reported_location()
-      noted = Revision { by: tx.user_id, at: tx.now, was: replaced, location }
-      tx.role >= Role.seismologist.rank and later.revisions == earlier.revisions + [noted]
-    })
-
-    kept_revised_openly = tx.keeps_rule(
-      "only a seismologist revises an event, and each revision is kept",
-      revised_openly,
-    )
-    proved require kept_revised_openly
-
-    // What follows would be too slow to test at each write, so it's only proved.
+    // These would be too slow to check at each write, so they're only proved.
     if not tx.skips_proof {
       proved require if before.are_events_up_to_date() { after.are_events_up_to_date() }
       proved require if before.has_sound_claims() { after.has_sound_claims() }
       proved require new_claims_were_chosen(before, after, tx.now)
     }
   }
+}
+
+// Each rule below ends with the same two lines, which the prover needs in that shape. `keeps_rule`
+// is the check, and `proved require` never runs, so it can't make that call itself. In a shared
+// helper they weren't proved, and the failure didn't say which rule it was about.
+
+// This leaves out the stations that an event already had, which may be older than the rule.
+fn new_stations_have_their_own_sites(before: State, after: State, edit tx: Tx) {
+  holds = after.events.all_changes(before.events, (_, was, now) => {
+    later = now else return true
+    sites.find_shared(later.stations, first: was?.stations.size else 0) is none
+  })
+
+  kept = tx.keeps_rule("a new station is at a site of its own", holds)
+  proved require kept
+}
+
+fn history_is_never_rewritten(before: State, after: State, edit tx: Tx) {
+  holds = after.events.all_changes(before.events, (_, was, now) => {
+    earlier = was else return true
+    now is some(later) and keeps_history(earlier, later)
+  })
+
+  kept = tx.keeps_rule("an event and its answers are never removed or rewritten", holds)
+  proved require kept
+}
+
+// Stations stay as they are and where they are in the list, but for added looks. Added and
+// reopened stations, the settings and revisions have their own rules.
+fn keeps_history(earlier: Event, later: Event) -> Bool {
+  // A new field won't compile until it's listed here.
+  Event { stations, name: _, setup: _, tolerance: _, location: _, revisions: _ } = earlier
+
+  later.stations.size >= stations.size
+    and every at, station in stations { keeps_looks(station, later.stations[at]) }
+}
+
+fn keeps_looks(earlier: Station, later: Station) -> Bool {
+  later.code == earlier.code
+    and later.position == earlier.position
+    and later.looks.first_items(earlier.looks.size) == earlier.looks
+}
+
+fn only_the_holder_answers(before: State, after: State, edit tx: Tx) {
+  holds = after.events.all_changes(before.events, (id, was, now) => {
+    later = now else return true
+    every at, station in later.stations {
+      known = was?.stations.get(at)?.looks.size else 0
+      every i in known..station.looks.size {
+        station.looks[i].analyst == tx.user_id and before.holds(tx.user_id, id, station.code)
+      }
+    }
+  })
+
+  kept = tx.keeps_rule("only a station's holder answers for it, in their own name", holds)
+  proved require kept
+}
+
+fn a_reopened_station_waits_for_its_answer(before: State, after: State, edit tx: Tx) {
+  holds = after.events.all_changes(before.events, (_, was, now) => {
+    (earlier, later) = (was else return true, now else return true)
+    every at, station in earlier.stations {
+      not station.is_reopened
+        or (later.stations.get(at) is some(next)
+          and next.is_reopened == (next.looks.size == station.looks.size))
+    }
+  })
+
+  kept = tx.keeps_rule("a reopened station waits until it's answered, and no longer", holds)
+  proved require kept
+}
+
+fn only_its_analyst_changes_a_claim(before: State, after: State, edit tx: Tx) {
+  holds = after.claims.all_changes(before.claims, (analyst, was, now) => {
+    analyst == tx.user_id or (now is none and was is some(held) and held.expires_at <= tx.now)
+  })
+
+  kept = tx.keeps_rule("only its analyst changes a claim, until it expires", holds)
+  proved require kept
+}
+
+fn nobody_claims_what_they_have_read(before: State, after: State, edit tx: Tx) {
+  holds = after.claims.all_changes(before.claims, (analyst, _, now) => {
+    held = now else return true
+    after.events.get(held.event_id) is some(event) and event.stations.all(station => {
+      station.code != held.station or station.looks.all(look => look.analyst != analyst)
+    })
+  })
+
+  kept = tx.keeps_rule("nobody claims a station that they've already read", holds)
+  proved require kept
+}
+
+fn is_seismologist(tx: Tx) -> Bool { tx.role >= Role.seismologist.rank }
+
+fn only_a_seismologist_enters_an_event(before: State, after: State, edit tx: Tx) {
+  holds =
+    after.events.all_changes(before.events, (_, was, _) => was is not none or is_seismologist(tx))
+
+  kept = tx.keeps_rule("only a seismologist enters an event", holds)
+  proved require kept
+}
+
+fn only_a_seismologist_adds_a_station(before: State, after: State, edit tx: Tx) {
+  holds = after.events.all_changes(before.events, (_, was, now) => {
+    (earlier, later) = (was else return true, now else return true)
+    later.stations.size <= earlier.stations.size or is_seismologist(tx)
+  })
+
+  kept = tx.keeps_rule("only a seismologist adds a station", holds)
+  proved require kept
+}
+
+fn only_a_seismologist_reopens_a_station(before: State, after: State, edit tx: Tx) {
+  holds = after.events.all_changes(before.events, (_, was, now) => {
+    later = now else return true
+    is_seismologist(tx) or every at, station in later.stations {
+      not station.is_reopened or was?.stations.get(at)?.is_reopened == true
+    }
+  })
+
+  kept = tx.keeps_rule("only a seismologist reopens a station", holds)
+  proved require kept
+}
+
+fn only_a_seismologist_revises_and_it_is_noted(before: State, after: State, edit tx: Tx) {
+  holds = after.events.all_changes(before.events, (_, was, now) => {
+    later = now else return true
+    earlier = was else return later.revisions.is_empty()
+    replaced = revision.replaced(earlier.settings(), later.settings())
+    if replaced == Changes {} { return later.revisions == earlier.revisions }
+    location = earlier.reported_location()
+    noted = Revision { by: tx.user_id, at: tx.now, was: replaced, location }
+    is_seismologist(tx) and later.revisions == earlier.revisions + [noted]
+  })
+
+  kept = tx.keeps_rule("only a seismologist revises an event, and each revision is kept", holds)
+  proved require kept
 }
 
 spec fn State.are_events_up_to_date(self) -> Bool {
@@ -227,20 +275,4 @@ spec fn is_chosen(event: Event, analyst: Str, claimed: [Code], code: Str) -> Boo
 pub proof fn new_state_is_valid() {
   claim State {}.are_events_up_to_date()
   claim State {}.has_sound_claims()
-}
-
-// Stations stay as they are and where they are in the list, but for added looks. Added and
-// reopened stations, the settings and revisions have their own rules.
-fn keeps_history(earlier: Event, later: Event) -> Bool {
-  // A new field won't compile until it's listed here.
-  Event { stations, name: _, setup: _, tolerance: _, location: _, revisions: _ } = earlier
-
-  later.stations.size >= stations.size
-    and every at, station in stations { keeps_looks(station, later.stations[at]) }
-}
-
-fn keeps_looks(earlier: Station, later: Station) -> Bool {
-  later.code == earlier.code
-    and later.position == earlier.position
-    and later.looks.first_items(earlier.looks.size) == earlier.looks
 }
