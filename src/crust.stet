@@ -43,7 +43,7 @@ fn Leg.cosine(self, slowness_s_km: F64) -> F64 {
 }
 
 // How far along the ground a ray gets while it crosses these legs.
-fn reach_km(legs: [Leg], slowness_s_km: F64) -> F64 {
+fn km_along_ground(legs: [Leg], slowness_s_km: F64) -> F64 {
   legs.sum(leg => leg.height_km * slowness_s_km * leg.speed_km_s / leg.cosine(slowness_s_km))
 }
 
@@ -60,7 +60,10 @@ inline fn Ray.seconds_to(self, km: F64) -> F64 { @delay_s + @slowness_s_km * km 
 data HeadWave { ray: Ray, critical_km: F64 }
 
 fn HeadWave.new(legs: [Leg], speed_km_s: WaveSpeed) -> HeadWave {
-  HeadWave { ray: Ray(legs, 1.0 / speed_km_s), critical_km: reach_km(legs, 1.0 / speed_km_s) }
+  HeadWave {
+    ray: Ray(legs, 1.0 / speed_km_s),
+    critical_km: km_along_ground(legs, 1.0 / speed_km_s),
+  }
 }
 
 // The ways from a source at one depth to the surface.
@@ -106,7 +109,7 @@ fn Paths.direct_ray(self, mark: Int) -> Ray {
   var slowness_s_km = 0.0, step = 1.0 / @source_speed_km_s
   for _ in 0..40 {
     step /= 2.0
-    if reach_km(@upward, slowness_s_km + step) <= km { slowness_s_km += step }
+    if km_along_ground(@upward, slowness_s_km + step) <= km { slowness_s_km += step }
   }
 
   Ray(@upward, slowness_s_km)

@@ -26,8 +26,8 @@ test "a source that's just under a boundary sends a direct wave, as early as one
   expect (on.phase, under.phase) == (:head, :direct) and (on.seconds - under.seconds).abs() < 1e-6
 }
 
-// What follows is a plain model, from the ticket's words. It lays out each wave's path, and adds up
-// lengths divided by speeds. It has no marks, slownesses or delays.
+// What follows is a plain model, from README.md's account of the waves. It lays out each wave's
+// path, and adds up lengths divided by speeds. It has no marks, slownesses or delays.
 data Ground { surface_speed: WaveSpeed, layers: List<Layer>, depth_km: Depth }
 
 // The height and the speed of each layer's part that's between two depths, shallowest first.
@@ -103,7 +103,7 @@ fn Ground.paths(self) -> Paths { Paths(@surface_speed, @layers, @depth_km) }
 
 const antipode_km = 20_016.0
 
-// Rounding to the millisecond adds 0.5 ms, and the ticket allows 2.
+// The 0.6 ms is what `marks_per_root_km` allows in the slowest rock, before a time is rounded.
 test "in any crust, the first wave is within 0.6 ms of a plain model's" (seed: u64) {
   var rng = random.new(seed)
   ground = any_ground(edit rng)

@@ -43,9 +43,9 @@ pub proof fn up_to_date_is_best(event: Event) {
   }
 }
 
-// So it doesn't matter whether an event was entered with its settings and stations, or got them
-// later.
-pub proof fn past_settings_leave_no_trace(one: Event, other: Event, station: Station) {
+// An event has the same location and residuals whether it was entered with its settings and
+// stations, or got them later.
+pub proof fn only_setup_and_readings_matter(one: Event, other: Event, station: Station) {
   require one.is_up_to_date() and other.is_up_to_date()
   require identical(one.setup, other.setup) and identical(one.readings(), other.readings())
   claim one.location == other.location

@@ -97,12 +97,17 @@ type Search { setup: Setup, compass: Compass, arrivals: List<(Vector, Int)>, fan
 
 fn Search.new(setup: Setup, readings: [Reading]) -> Search {
   arrivals = readings.map(reading => (reading.position.vector(), Int(reading.arrival.ms())))
-  fan = if setup.layers.is_empty() { none } else { Fan(setup.paths(), reach_km(setup, readings)) }
+  fan = if setup.layers.is_empty() {
+    none
+  } else {
+    Fan(setup.paths(), distance_bound_km(setup, readings))
+  }
+
   Search { setup, compass: setup.rough_position.compass(), arrivals, fan }
 }
 
 // No grid point is farther than this from a station. Too low a figure would only slow the search.
-fn reach_km(setup: Setup, readings: [Reading]) -> F64 {
+fn distance_bound_km(setup: Setup, readings: [Reading]) -> F64 {
   var farthest_km = 0.0
   for reading in readings {
     farthest_km = max(farthest_km, setup.rough_position.km_to(reading.position))

@@ -13,9 +13,14 @@ fn is_short(event: Event) -> Bool {
     < min_stations
 }
 
-// Only a reopening is stored. So a reading that was blamed wrongly is cleared once later ones
-// vindicate it, and an "unreadable" stops waiting once the event can do without it.
-pub fn needs_second_look(event: Event, station: Station) -> Bool {
+// A station that has been answered for is waiting for one more look. That's its second if the first
+// is in doubt, but a seismologist can reopen it for a third or more. A report calls any of these
+// `needs_second_look`.
+//
+// Doubt isn't stored, but is worked out afresh from the event as it stands. So a reading that was
+// blamed wrongly is cleared once later ones vindicate it, and an "unreadable" stops waiting once
+// the event can do without it.
+pub fn needs_another_look(event: Event, station: Station) -> Bool {
   claim result
     == (station.is_reopened or (station.looks is [only] and doubts(event, station, only)))
 
@@ -42,7 +47,7 @@ pub spec fn misses(event: Event, station: Station, look: Look) -> Bool {
 }
 
 pub fn wants_look(event: Event, station: Station) -> Bool {
-  station.looks.is_empty() or needs_second_look(event, station)
+  station.looks.is_empty() or needs_another_look(event, station)
 }
 
 pub fn count_wanted(event: Event) -> Int { event.stations.count(it => wants_look(event, it)) }

@@ -4,7 +4,7 @@ import ./samples { answer, new_event, pick, station_of }
 import ./settings { Seconds, Tolerance }
 
 fn doubted(event: Event) -> List<Text> {
-  event.stations.filter(it => needs_second_look(event, it)).map(it => Text(it.code))
+  event.stations.filter(it => needs_another_look(event, it)).map(it => Text(it.code))
 }
 
 // Ann has read every station, and her reading of N is out by `error`.

@@ -4,7 +4,7 @@ import ./coverage
 import ./directions { bearing }
 import ./earth { Azimuth }
 import ./event { Event }
-import ./looks { doubts, misses, needs_second_look, wants_look }
+import ./looks { doubts, misses, needs_another_look, wants_look }
 import ./station { Code, Station }
 
 // A claimed station covers its direction already, or analysts who claim together would all be sent
@@ -23,7 +23,7 @@ fn covers(event: Event, station: Station, claimed: [Code]) -> Bool {
   }
 
   claimed.has(station.code)
-    or (station.reading() is not none and not needs_second_look(event, station))
+    or (station.reading() is not none and not needs_another_look(event, station))
 }
 
 fn covered(event: Event, claimed: [Code]) -> List<Azimuth> {

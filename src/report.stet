@@ -17,7 +17,7 @@ pub type StationStatus = unread | claimed | read | needs_second_look | fits_badl
 fn status_of(event: Event, station: Station, claimed: [Code]) -> StationStatus {
   if claimed.has(station.code) { return :claimed }
   if station.looks.is_empty() { return :unread }
-  if looks.needs_second_look(event, station) { return :needs_second_look }
+  if looks.needs_another_look(event, station) { return :needs_second_look }
   if station.reading() is none { return :unreadable }
   if looks.fits_badly(event, station) { :fits_badly } else { :read }
 }

@@ -2,7 +2,11 @@
 
 // The rank is the role's number in server/members, so it's saved with each account.
 pub table Role | rank: Int {
-  analyst      | 0  // Reads events, and picks arrivals.
-  seismologist | 1  // Enters events, adds accounts, and disables analysts or resets their passwords.
-  admin        | 2  // Does that to seismologists too.
+  // Reads events, claims stations and answers for them.
+  analyst      | 0
+  // Enters and revises events, and adds and reopens stations. Adds accounts up to their own role,
+  // and disables or enables analysts, or resets their passwords.
+  seismologist | 1
+  // Disables or enables seismologists too, or resets their passwords.
+  admin        | 2
 }

@@ -9,7 +9,7 @@ import ./sites
 import ./station { Code, Station }
 
 // An analyst's hold on a station. Once it has expired, another analyst may take the station over.
-// Until one does, a late answer is still welcome.
+// Until one does, a late answer is still welcome. `is_second_look` is true of any later look too.
 pub data Claim { event_id: Text, station: Code, is_second_look: Bool, expires_at: Moment }
 
 pub fn Claim.is_live(self, now: Moment) -> Bool { now < @expires_at }
@@ -95,8 +95,8 @@ pub State is saved_state.Stored {
 }
 
 // Each rule below ends with the same two lines, which the prover needs in that shape. `keeps_rule`
-// is the check, and `proved require` never runs, so it can't make that call itself. In a shared
-// helper they weren't proved, and the failure didn't say which rule it was about.
+// is the check, and `proved require` never runs, so it can't make that call itself. If they were in
+// a shared helper, a failed proof wouldn't say which rule it's about.
 
 // This leaves out the stations that an event already had, which may be older than the rule.
 fn new_stations_have_their_own_sites(before: State, after: State, edit tx: Tx) {
