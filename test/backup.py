@@ -2,12 +2,11 @@
 """Backs the built server's data up and restores it, by running the commands in README.md. Then
 checks what README.md says about data that goes missing."""
 import os, re, shutil, subprocess
-from contextlib import contextmanager
 from pathlib import Path
 from urllib.error import HTTPError
 from urllib.request import urlopen
 
-from served import PASSWORD, call, launch, log_in, start
+from served import call, hire, launch, log_in, running
 
 README = (Path(__file__).resolve().parent.parent / "README.md").read_text()
 BACKUP = Path("backup.tar.gz")
@@ -25,16 +24,6 @@ def follow(heading):
     block = re.search(rf"^### {heading}\n.*?\n\n((?:    [^\n]*\n)+)", README, re.M | re.S)
     assert block, f"README.md has no commands under '{heading}'"
     return subprocess.run(["sh", "-c", block[1]], env=dict(os.environ, backup=BACKUP)).returncode == 0
-
-
-@contextmanager
-def running(**settings):
-    server = start(**settings)
-    try:
-        yield server
-    finally:
-        server.terminate()
-        server.wait(10)
 
 
 def count_events():
@@ -55,8 +44,7 @@ def refuses_to_start():
 
 with running():
     chief = log_in("chief")
-    call("POST", "/members", chief, {"name": "ann", "password": PASSWORD})
-    ann = log_in("ann")
+    ann = hire(chief, "ann")
     event = "/events/" + call("POST", "/events", chief, EXAMPLE)["id"]
     while offer := call("POST", f"{event}/claim", ann):
         arrival = f"2026-03-01T08:00:{SECONDS[offer['station']]}Z"

@@ -7,10 +7,20 @@ import math, random, time
 from concurrent.futures import ThreadPoolExecutor
 from datetime import datetime, timedelta, timezone
 
-from served import PASSWORD, call, log_in, start
+from served import call, hire, log_in, running
 
 QUAKE, DEPTH_KM, SPEED = (47.53, -70.21), 18, 6.2
 ORIGIN = datetime(2020, 5, 4, 3, 2, 1, tzinfo=timezone.utc)
+SETTINGS = {
+    "rough_latitude": 47.1, "rough_longitude": -70.9, "depth_km": DEPTH_KM,
+    "wave_speed_km_s": SPEED, "grid_steps": 100,
+}
+
+# Each of these revisions builds on the last. A shallow source has the most head waves, and a deep one
+# the most bends. From the far side of the Earth, the most rays are traced.
+LAYERS = [{"top_km": 5 * i, "speed_km_s": SPEED + i / 4} for i in range(1, 9)]
+DEEP_AND_FAR = {"depth_km": 800, "rough_latitude": -47, "rough_longitude": 110, "grid_spacing_km": 10}
+COSTLIEST = [{"layers": LAYERS, "depth_km": 0}, {"depth_km": 22}, DEEP_AND_FAR]
 
 
 def angle_from_quake(place):
@@ -41,10 +51,7 @@ def work(event, token):
     while offer := call("POST", f"{event}/claim", token):
         code = offer["station"]
         error = 5 if code in misread and not offer["is_second_look"] else 0
-        body = {"arrival": (arrivals[code] + timedelta(seconds=error)).isoformat()}
-        began = time.monotonic()
-        call("POST", f"{event}/stations/{code}/arrival", token, body)
-        waits.append(time.monotonic() - began)
+        waits.append(timed_answer(event, token, code, error))
     return waits
 
 
@@ -53,55 +60,20 @@ def timed(*request):
     return call(*request), time.monotonic() - began
 
 
-def revise_and_answer(event, chief, token, changes):
-    """The tolerance is so tight that there's always a second look to give."""
-    report, revising = timed("PATCH", event, chief, {**changes, "tolerance_s": 0.001})
-    code = call("POST", f"{event}/claim", token)["station"]
-    body = {"arrival": arrivals[code].isoformat()}
-    _, answering = timed("POST", f"{event}/stations/{code}/arrival", token, body)
-    print(f"at {report['depth_km']} km, revising took {revising:.2f} s and answering {answering:.2f} s")
-    assert max(revising, answering) < 1 and report["location"]["station_count"] == 200
+def timed_answer(event, token, code, error=0):
+    body = {"arrival": (arrivals[code] + timedelta(seconds=error)).isoformat()}
+    return timed("POST", f"{event}/stations/{code}/arrival", token, body)[1]
 
 
-def reopen_all(event, chief):
-    """Returns the report once every station is waiting."""
-    reopenings = [timed("POST", f"{event}/stations/{code}/reopen", chief) for code in arrivals]
-    slowest = max(seconds for _, seconds in reopenings)
-    print(f"the slowest of {len(reopenings)} reopenings took {slowest:.3f} s")
-    report, _ = reopenings[-1]
-    assert slowest < 1 and report["looks_wanted"] == 200
-    return report
-
-
-def add_last_station(chief, settings):
-    """Returns the report of an event that's entered one station short, and then given it."""
-    event = call("POST", "/events", chief, {**settings, "stations": stations[:-1]})["id"]
-    report, adding = timed("POST", f"/events/{event}/stations", chief, stations[-1])
-    print(f"adding the 200th station took {adding:.3f} s")
-    whole = call("POST", "/events", chief, {**settings, "stations": stations})
-    assert adding < 1 and report == {**whole, "id": event}
-    return report
-
-
-server = start()
-try:
-    chief = log_in("chief")
-    names = ["ann", "bo", "cy", "di"]
-    for name in names:
-        call("POST", "/members", chief, {"name": name, "password": PASSWORD})
-    tokens = [log_in(name) for name in names]
-    entered = {
-        "rough_latitude": 47.1, "rough_longitude": -70.9, "depth_km": DEPTH_KM,
-        "wave_speed_km_s": SPEED, "grid_steps": 100, "stations": stations,
-    }
-    event = "/events/" + call("POST", "/events", chief, entered)["id"]
-
-    with ThreadPoolExecutor(len(tokens)) as pool:
-        waits = sum(pool.map(lambda token: work(event, token), tokens), [])
+def read_together(event, chief, analysts):
+    with ThreadPoolExecutor(len(analysts)) as pool:
+        waits = sum(pool.map(lambda token: work(event, token), analysts), [])
     waits += work(event, chief)  # The last second looks may be due to the last analyst's readings.
     print(f"{len(waits)} answers, and the slowest took {max(waits):.2f} s")
 
-    report = call("GET", event, chief)
+
+def check_located(report):
+    """The location is the quake's, and another analyst has put each wrong reading right."""
     location = report["location"]
     assert report["looks_wanted"] == 0 and location["station_count"] == 200, location
     assert angle_from_quake(location) * 6371 < 1, location
@@ -112,29 +84,69 @@ try:
         assert station["status"] == "read" and len(set(analysts)) == len(analysts), station
         assert len(analysts) == 2 or station["code"] not in misread, station
 
-    # A shallow source has the most head waves, and a deep one the most bends. From the far side of
-    # the Earth, the most rays are traced.
-    layers = [{"top_km": 5 * i, "speed_km_s": SPEED + i / 4} for i in range(1, 9)]
-    far_side = {"rough_latitude": -47, "rough_longitude": 110, "grid_spacing_km": 10}
-    for changes in [{"layers": layers, "depth_km": 0}, {"depth_km": 22}, {"depth_km": 800, **far_side}]:
-        revise_and_answer(event, chief, tokens[0], changes)
 
-    del entered["stations"]
-    report = call("PATCH", event, chief, {**entered, "layers": [], "grid_spacing_km": 1})
+def check_costliest_revisions(event, chief, analyst):
+    """Times each revision, and an answer after it. The tolerance is so tight that there's always a
+    second look to give."""
+    for changes in COSTLIEST:
+        report, revising = timed("PATCH", event, chief, {**changes, "tolerance_s": 0.001})
+        code = call("POST", f"{event}/claim", analyst)["station"]
+        answering = timed_answer(event, analyst, code)
+        print(f"at {report['depth_km']} km, revising took {revising:.2f} s and answering {answering:.2f} s")
+        assert max(revising, answering) < 1 and report["location"]["station_count"] == 200
+
+
+def check_revising_back(event, chief, location):
+    """The first settings give the first location again."""
+    report = call("PATCH", event, chief, {**SETTINGS, "layers": [], "grid_spacing_km": 1})
     assert report["location"] == location == report["revisions"][0]["location"], report["location"]
 
-    report = reopen_all(event, chief)
+
+def check_reopening_all(event, chief, location):
+    """Returns the report once every station is waiting."""
+    reopenings = [timed("POST", f"{event}/stations/{code}/reopen", chief) for code in arrivals]
+    slowest = max(seconds for _, seconds in reopenings)
+    print(f"the slowest of {len(reopenings)} reopenings took {slowest:.3f} s")
+    report, _ = reopenings[-1]
+    assert slowest < 1 and report["looks_wanted"] == 200
     assert report["location"] == location, report["location"]
+    return report
 
-    extended = add_last_station(chief, {**entered, "layers": layers, "depth_km": 800, **far_side})
 
-    server.kill()
-    server.wait()
-    server = start()
-    assert call("GET", event, chief) == report, "the event changed across a restart"
-    assert call("GET", "/events/" + extended["id"], chief) == extended, "the addition was lost"
+def check_largest_event(chief):
+    """Takes one event through each step in turn, and returns its last report."""
+    analysts = [hire(chief, name) for name in ["ann", "bo", "cy", "di"]]
+    event = "/events/" + call("POST", "/events", chief, {**SETTINGS, "stations": stations})["id"]
+    read_together(event, chief, analysts)
+    located = call("GET", event, chief)
+    check_located(located)
+    check_costliest_revisions(event, chief, analysts[0])
+    check_revising_back(event, chief, located["location"])
+    return check_reopening_all(event, chief, located["location"])
 
-    server.terminate()
-    assert server.wait(10) == 0, "the server didn't stop cleanly"
-finally:
-    server.kill()
+
+def check_last_station(chief):
+    """Returns the report of an event of its own, which is entered one station short and then given it."""
+    settings = {**SETTINGS, "layers": LAYERS, **DEEP_AND_FAR}
+    event = call("POST", "/events", chief, {**settings, "stations": stations[:-1]})["id"]
+    report, adding = timed("POST", f"/events/{event}/stations", chief, stations[-1])
+    print(f"adding the 200th station took {adding:.3f} s")
+    whole = call("POST", "/events", chief, {**settings, "stations": stations})
+    assert adding < 1 and report == {**whole, "id": event}
+    return report
+
+
+def main():
+    with running() as server:
+        chief = log_in("chief")
+        reports = [check_largest_event(chief), check_last_station(chief)]
+        server.kill()
+
+    with running() as server:
+        for report in reports:
+            assert call("GET", "/events/" + report["id"], chief) == report, "a kill changed an event"
+        server.terminate()
+        assert server.wait(10) == 0, "the server didn't stop cleanly"
+
+
+main()

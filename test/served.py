@@ -1,5 +1,6 @@
 """Starts the built server and calls it, for the scripts in this folder."""
 import json, os, subprocess, urllib.request
+from contextlib import contextmanager
 
 PASSWORD = "a long password"
 
@@ -13,6 +14,16 @@ def start(**more):
     server = launch(**more)
     assert server.stdout.readline(), "the server didn't start"
     return server
+
+
+@contextmanager
+def running(**settings):
+    server = start(**settings)
+    try:
+        yield server
+    finally:
+        server.terminate()
+        server.wait(10)
 
 
 def call(method, path, token=None, body=None, key=None):
@@ -29,3 +40,9 @@ def call(method, path, token=None, body=None, key=None):
 
 def log_in(name):
     return call("POST", "/login", body={"name": name, "password": PASSWORD})["token"]
+
+
+def hire(chief, name):
+    """Adds an analyst, and returns their token."""
+    call("POST", "/members", chief, {"name": name, "password": PASSWORD})
+    return log_in(name)
