@@ -1,15 +1,18 @@
 import ./event { Event }
 import ./locator { GridPoint }
-import ./samples { arrival_at, origin_time }
-import ./station { Look, Station }
+import ./samples { answer, arrival_at, origin_time }
+import ./station { Station }
 
 // Every station has read a quake at a grid point exactly, but for N, which is late by `error`.
 fn event_at(point: GridPoint, error: Duration) -> Event {
   var event = samples.new_event()
-  for at, station in samples.stations {
+  for station in samples.stations {
     exact = arrival_at(station.position, samples.setup.epicentre(point))
-    arrival = if station.code == "N" { exact + error } else { exact }
-    event.record(at, Look { analyst: "ann", answer: :arrival(arrival), answered_at: arrival })
+    answer(
+      edit event,
+      station.code,
+      :arrival(if station.code == "N" { exact + error } else { exact }),
+    )
   }
 
   event
@@ -35,9 +38,8 @@ test "a station at the location doesn't narrow the gap" {
   northern = samples.stations.filter(station => station.position.latitude > here.latitude)
   stations = northern + [Station("HERE", here)]
   var event = Event("", samples.setup, 1, stations)
-  for at, station in stations {
-    arrival = arrival_at(station.position, here)
-    event.record(at, Look { analyst: "ann", answer: :arrival(arrival), answered_at: arrival })
+  for station in stations {
+    answer(edit event, station.code, :arrival(arrival_at(station.position, here)))
   }
 
   // There's no reading from NE, at 43.8 degrees, round by the south to NW, at 321.4.

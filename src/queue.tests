@@ -22,23 +22,23 @@ type Step =
   | finish(Analyst, EventId, Skill)
   | intrude(Analyst, EventId, At)
   | give_back(Analyst)
-  | revise(EventId, Settings)
+  | revise(EventId, Preset)
   | idle
 
 // What a revision sets. The samples' quake has no layers, so with them good readings may fit badly.
-data Settings { is_layered: Bool = false, is_lenient: Bool = false }
+data Preset { is_layered: Bool = false, is_lenient: Bool = false }
 
-fn Settings.setup(self) -> Setup {
+fn Preset.setup(self) -> Setup {
   if not @is_layered { return samples.setup }
   Setup { ..samples.setup, layers: [Layer { top_km: 10.0, speed_km_s: 8.0 }], grid_steps: 8 }
 }
 
-fn Settings.tolerance_ms(self) -> Int {
+fn Preset.tolerance_ms(self) -> Int {
   if @is_lenient { 5000 } else { 1000 }
 }
 
 // Through the layer, the source is on its top. The head wave leaves it at the critical angle.
-fn Settings.travel(self, epicentre: Position, station: Position) -> Duration {
+fn Preset.travel(self, epicentre: Position, station: Position) -> Duration {
   if not @is_layered {
     return samples.arrival_at(station, epicentre) - samples.origin_time
   }
@@ -113,7 +113,7 @@ data Sheet {
   event: Event,
   answers: List<Given> = [],
   reopened: List<At> = [],  // since their latest answers
-  settings: Settings = Settings {},
+  preset: Preset = Preset {},
   revision_count: Int = 0,
 }
 
@@ -136,9 +136,8 @@ fn Sheet.readings(self) -> List<Reading> {
 // The residual comes from the model's own travel times.
 fn Sheet.is_doubted(self, at: At) -> Bool {
   (location, arrival) = (@event.location else return false, @arrival(at) else return false)
-  travel = @settings.travel(directions.centre(@event), @positions[at])
-  @looks(at) == 1
-    and (arrival - location.origin_time - travel).ms().abs() > @settings.tolerance_ms()
+  travel = @preset.travel(directions.centre(@event), @positions[at])
+  @looks(at) == 1 and (arrival - location.origin_time - travel).ms().abs() > @preset.tolerance_ms()
 }
 
 fn Sheet.looks(self, at: At) -> Int { @answers.count(it => it.at == at) }
@@ -242,19 +241,19 @@ fn finish(edit state: State, edit model: Model, analyst: Analyst, skill: Skill) 
   sheet.answers.push(Given { analyst, at, answer: given })
   sheet.reopened.retain(it => it != at)
   sheet.event = state.events.get(id.name) else panic("the event is there")
-  expect sheet.event.location == locator.locate(sheet.settings.setup(), sheet.readings())
+  expect sheet.event.location == locator.locate(sheet.preset.setup(), sheet.readings())
 }
 
-fn revise(edit state: State, edit model: Model, id: EventId, settings: Settings) {
+fn revise(edit state: State, edit model: Model, id: EventId, preset: Preset) {
   edit sheet = model.sheets[Int(id)]
-  (setup, earlier) = (settings.setup(), copy sheet.event)
-  tolerance_s = Seconds.units(settings.tolerance_ms())
+  (setup, earlier) = (preset.setup(), copy sheet.event)
+  tolerance_s = Seconds.units(preset.tolerance_ms())
   changes = Changes { layers: setup.layers, grid_steps: setup.grid_steps, tolerance_s }
   edits.revise(edit state, id.name, changes, "sam", model.now)
   sheet.event = state.events.get(id.name) else panic("the event is there")
 
-  if settings != sheet.settings { sheet.revision_count += 1 }
-  sheet.settings = settings
+  if preset != sheet.preset { sheet.revision_count += 1 }
+  sheet.preset = preset
   expect sheet.event.stations == earlier.stations
   expect sheet.event.revisions.first_items(earlier.revisions.size) == earlier.revisions
   expect sheet.event.location == locator.locate(setup, sheet.readings())
@@ -278,7 +277,7 @@ fn add_station(edit state: State, edit model: Model, id: EventId, site: Site) {
   sheet.event = state.events.get(id.name) else panic("the event is there")
   expect sheet.event.stations == earlier.stations + [Station(code, position)]
   expect sheet.event.revisions == earlier.revisions
-  expect sheet.event.location == locator.locate(sheet.settings.setup(), sheet.readings())
+  expect sheet.event.location == locator.locate(sheet.preset.setup(), sheet.readings())
 }
 
 fn reopen(edit state: State, edit model: Model, id: EventId, at: At) {
@@ -327,7 +326,7 @@ fn take_step(edit state: State, edit model: Model, step: Step) {
       release(edit state, analyst.name)
       model.holds.retain(it => it.analyst != analyst)
     }
-    :revise(id, settings) => revise(edit state, edit model, id, settings)
+    :revise(id, preset) => revise(edit state, edit model, id, preset)
     :idle => model.now += 15m
   }
 }
