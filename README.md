@@ -1,27 +1,37 @@
 # Earthquake arrival picking queue
 
-An HTTP service that asks analysts for the station readings that would best pin down an earthquake.
-A seismologist enters an event. Analysts claim its stations one at a time, widest uncovered direction
-first, and give each an arrival time or report it unreadable. From the fourth reading on, every answer
-relocates the event on a grid, and readings that fit badly go to another analyst for a second look. So does
-an "unreadable", while the event is *short*: its readings and its stations that have no look yet number
-fewer than four. A seismologist can revise an event's settings later, add a station whose record came late, or
-reopen a station for another look, and the event's readings are kept.
+This HTTP service helps a seismic network locate a small earthquake quickly. A seismologist enters the quake as an
+*event*, with its stations, a wave speed and a rough position. Analysts then claim one station at a time, and mark when
+the first wave reached it. The service asks first for the stations that would best pin the quake down, updates the
+location as each reading arrives, and sends a reading that fits badly to another analyst.
+
+It makes three promises, and [each is proved](#whats-proved-and-whats-only-tested):
+
+1. No location is reported from fewer than four stations.
+2. Each station contributes at most one reading to an event, and a second look goes to a different analyst.
+3. Of the available stations, one in the widest uncovered direction is offered first.
 
 ## Running it
+
+Build the server and start it. You need the Stet toolchain for this.
 
     stet build
     ADMIN_NAME=chief ADMIN_PASSWORD='a long password' tmp/main
 
-That makes the first account, listens on 127.0.0.1:8080 (`HOST`, `PORT`) and saves in data/ (`DATA`). Before you
-rely on it, read "Keeping the data" below. In another shell:
+That makes the first account, which is an admin. The server listens on 127.0.0.1:8080 and saves in data/, unless you set
+`HOST`, `PORT` or `DATA`. Before you rely on it, read [Keeping the data](#keeping-the-data).
+
+### Locating a quake
+
+Run this in another shell, with Python 3 and curl 7.82 or later. The admin adds an analyst named Ann, and enters an
+event with four stations. Ann then claims each station in turn, and gives its arrival.
 
     url=http://127.0.0.1:8080
     field() { python3 -c "import json, sys; print(json.load(sys.stdin)['$1'])"; }
     log_in() { curl -s $url/login -d name=$1 -d 'password=a long password' | field token; }
 
     chief="Authorization: Bearer $(log_in chief)"
-    curl -s $url/members -H "$chief" --json '{"name": "ann", "password": "a long password"}'
+    curl -s $url/members -H "$chief" --json '{"name": "ann", "password": "a long password"}'; echo
     event=$url/events/$(curl -s $url/events -H "$chief" --json '{
       "rough_latitude": 46, "rough_longitude": -75, "wave_speed_km_s": 6, "stations": [
         {"code": "N", "latitude": 46.4, "longitude": -75}, {"code": "E", "latitude": 46, "longitude": -74},
@@ -29,15 +39,44 @@ rely on it, read "Keeping the data" below. In another shell:
       ]}' | field id)
 
     ann="Authorization: Bearer $(log_in ann)"
-    for seconds in 08.33 10.64 11.61 11.84; do    # she's offered N, S, W and E
+    for seconds in 08.33 10.64 11.61 11.84; do
       code=$(curl -s -X POST $event/claim -H "$ann" | field station)
-      curl -s $event/stations/$code/arrival -H "$ann" --json "{\"arrival\": \"2026-03-01T08:00:${seconds}Z\"}"
+      curl -s $event/stations/$code/arrival -H "$ann" --json "{\"arrival\": \"2026-03-01T08:00:${seconds}Z\"}"; echo
     done
 
-The first three replies have `"location":null`, and the last has:
+She is offered N, S, W and E, in that order. The replies to her first three arrivals have `"location":null`, and the
+last one has this:
 
     "location":{"latitude":45.96399,"longitude":-74.90944,"depth_km":10,"origin_time":"2026-03-01T08:00:00.002Z",
       "misfit_s":0.004,"rms_s":0.005,"station_count":4,"gap_deg":100.0,"is_on_grid_edge":false}
+
+To see the event's whole report, run `curl -s $event -H "$ann"`.
+
+## How an event is worked
+
+**Looks and readings.** An analyst who holds a station either gives its arrival time or reports it unreadable. Either
+answer is a *look*. The station's latest look wins, so it contributes a *reading* only if that look gave an arrival.
+
+**The location.** From the fourth reading on, every answer relocates the event on a grid around its rough position. A
+reading's *residual* is how much later it is than the location predicts. The location is the grid point with the least
+mean absolute residual, which is `misfit_s`, and a tie goes to the point nearest the rough position. `gap_deg` is the
+widest angle without a reading. If `is_on_grid_edge` is true, a better fit may lie outside the grid. A location that's
+left with only three readings is withdrawn.
+
+**Second looks.** A station that has had just one look waits for another analyst in two cases:
+- Its residual is larger than the event's tolerance. The reading still counts while it waits.
+- It was reported unreadable, and the event is *short*. That means that its readings and its stations with no look yet
+  number fewer than four, so it can't be located without one of the unreadable ones.
+
+The wait ends by itself if its reason goes away. A station with two looks gets another only if it's reopened.
+
+**Offers.** A station is *available* to you if it's unread or waiting for another look, nobody has an unexpired claim on
+it, and you haven't answered for it. A direction is *covered* by a station that has such a claim, or a reading that isn't
+waiting. You're offered an available station in the widest arc between covered directions. Your claim lasts 30 minutes,
+and another analyst may then take the station over.
+
+**Later changes.** A seismologist can revise an event's settings, add a station whose record came late, or reopen a
+station for another look. The event's readings are kept through all of these.
 
 ## Routes
 
@@ -59,9 +98,12 @@ The first three replies have `"location":null`, and the last has:
 | `POST /login`, `/logout`, `/password` | | Log in with `name` and `password`. Change it with `old_password` and `password` |
 | `GET /healthz` | anyone | Says whether the server is up, and not whether it can save |
 
-Errors are JSON, with `error` and `message`.
+The roles are `analyst`, `seismologist` and `admin`, and each can do all that the ones before it can. Send the `token`
+from `POST /login` as a bearer token. Errors are JSON, with `error` and `message`.
 
-| An event's field | Allowed | Default |
+## An event's fields
+
+| Field | Allowed | Default |
 |-|-|-|
 | `stations` | 4 to 200, each with a different `code`, a `latitude` and a `longitude`, and no two less than 10 metres apart | |
 | `rough_latitude`, `rough_longitude` | Degrees north and east | |
@@ -72,9 +114,6 @@ Errors are JSON, with `error` and `message`.
 | `grid_steps` | 1 to 100, to each side of the rough position | 100 |
 | `tolerance_s` | 0.001 to 3600. A larger residual gets a second look | 1 |
 | `name` | Up to 200 bytes | empty |
-
-The location is the grid point with the least mean absolute residual, which is `misfit_s`. `gap_deg` is the
-widest angle without a reading. If `is_on_grid_edge` is true, a better fit may lie outside the grid.
 
 Stations are at sea level. Without layers, waves go in straight lines at one speed, through a spherical Earth.
 With them, the layers are flat, distance is measured along the ground, and the travel time is the earliest of:
@@ -114,8 +153,7 @@ A seismologist or an admin can reopen any station that has a look, as often as i
 
 The station is then `needs_second_look` until its next answer, however well it fits, and its reading counts meanwhile.
 It's offered in its turn, and only to someone who has no look at it. So if everyone has, it waits for a new member. If
-it's already claimed, that claim's answer ends the wait. The latest look wins, even "unreadable", and the report
-lists them all, oldest first.
+it's already claimed, that claim's answer ends the wait. The report lists all of its looks, oldest first.
 
 - **A wrong arrival, or a wrong "unreadable".** Reopen the station, and have someone else read it.
 - **A station at a mistyped position.** It can't be moved or removed, so set it aside and add it again:
@@ -164,103 +202,95 @@ is disabled, so make any later changes to those again.
 
 ## Limits
 
+A location can be wrong, and so can the choice of which readings to doubt:
+- A wrong reading can pass while a good one is blamed. Four readings are too few to show which one is wrong, and it
+  happens with five stations too. Nothing but `station_count` marks such a location.
+- Stations in a line or a cluster can fit well in the wrong place. Only a large `gap_deg` hints at that.
+- A quake outside the grid isn't always put on its edge, so `is_on_grid_edge` can be false for one.
+- A coarse grid, such as one with a spacing of 10 km, can send good readings for second looks.
+- Depth is held where the seismologist put it. To try another, revise the event.
 - Flat layers suit distances up to several hundred kilometres. Farther stations are accepted, but their times ignore
   the Earth's curve.
-- Depth is still held fixed, with or without layers. To try another, revise the event.
-- A build from before layers, revisions or reopening won't open data that uses them.
-- Stations that are less than 10 metres apart on the ground are one site, as a seismometer's channels are. An event
-  that has two such stations gets 400, with a message that names them, and so does adding the second one later.
-- A station can't be moved or removed, even one that was added by mistake. It can only be set aside, as above.
+
+Stations and stored events have these limits:
+- An event can't be removed, and a station can't be moved, renamed or removed. A station can only be set aside, as
+  above, and it then keeps its code and its site, and counts toward the 200.
+- Stations that are less than 10 metres apart on the ground are one *site*, as a seismometer's channels are. An event
+  that has two such stations gets 400, with a message that names them.
 - Events that were stored before that rule still open and work, and each of their codes counts as a station. So
   the location of such an event may rest on fewer than four sites.
-- Four readings are too few to show which one is wrong, so such a location can be far out and still fit well.
+- A build from before layers, revisions or reopening won't open data that uses them.
+
+Accounts have these:
+- No route lists the accounts, and two names can look alike, as when one has a Cyrillic letter.
 - Nobody outranks an admin, so nobody can disable one or reset their password. That role is for whoever runs the
   service, who changes its password on handing over.
 - Whoever resets a password can log in as that member, until the member changes it with `POST /password`.
 
-## What's proved, and what isn't
+## What's proved, and what's only tested
 
-Proved of the stored data, whichever route changes it:
-- An event has a location exactly when four or more stations contribute a reading, and so does its report.
-- No station is entered or added less than 10 metres from another of its event, and stations never move. So a
-  location rests on at least four different sites, unless its event was stored before that rule.
-- No code is listed twice in an event. A station contributes one reading if its latest look gave an arrival, and
-  otherwise none. (A *look* is one analyst's answer for it.)
-- The location is the best grid point for the readings as they stand, after a revision or an added station too.
-  No point has a lower misfit, and none with the same misfit is nearer the rough position.
-- Two events with the same settings, and the same readings in the same order, have the same location and residuals.
-- No account has two looks at one station. Nobody can claim a station that they've answered for.
-- A station waits for a second look exactly when it's reopened, or has had just one look, which either misses by more
-  than the tolerance, or says "unreadable" while the event is short.
-- Only a station that has a look is reopened. It stays so until it gets another look, and no longer.
-- A station is *available* to an analyst exactly when it has no unexpired claim in that event, and is either unread
-  or waiting for a second look, and they haven't answered for it.
-- A station *covers* its direction exactly when it has an unexpired claim, or a reading that isn't waiting for a
-  second look.
-- An analyst who takes a station gets an available one, and no available one is in a wider uncovered arc.
-  A station in a covered direction, or in none, counts as being in no arc.
-- A station has at most one holder, and only they answer for it. Nobody else can end a claim before it expires.
-  Nobody holds two stations.
-- An event is never removed. A station is never removed, and keeps its code, its position and its place in the list.
-  An answer is never removed or rewritten.
-- Only a seismologist or an admin enters an event, adds or reopens a station, or changes an event's settings.
-- Each change of settings adds one revision, with who made it, when, old values that would undo it, and the location
-  as it was reported. Nothing else adds a revision, and none is ever removed or rewritten.
+`stet prove` shows that what's proved holds for every input. `stet test --scripts` runs the tests, which try some.
 
-Proved of the functions that today's routes call:
-- An analyst who holds nothing is given a station whenever one is available to them.
-- Say that an event has no location, nobody is at work on it, and a station's only look is one analyst's "unreadable".
-  Then any other analyst who holds nothing is given a station.
-- While nobody is at work on a reopened station, any analyst who has no look at it and holds nothing is given a station.
-- Claiming again doesn't extend a claim. An analyst whose claim has expired is offered a station afresh.
-- A holder's answer is accepted unless its arrival is in the future, and is stored as it was given, at that station alone.
-- A revision of a stored event is accepted unless it would leave the layers out of order. Telling whether they're in
-  order is only tested. A revision touches no answer, no claim and no other event.
-- A stored event takes a late station unless it has 200, or one with that code or at that site. The station comes last,
-  with no looks. The earlier stations and their answers, the settings, the location, the revisions, all claims and
-  every other event stay as they were. A refusal changes nothing.
-- Any stored station that has a look can be reopened, and no other. That reopens just that station. All answers, the
-  settings, the location, the revisions, all claims and every other event stay as they were. A refusal changes nothing.
-- Through layers, the wave that's chosen is the earliest of the direct wave and those head waves whose critical
-  distance has been reached, and a tie is direct. Listing the waves, and working out their times and critical
-  distances, is only tested.
+### The three promises
 
-Where the proofs stop:
+These are proved of the stored data, whichever route changes it.
+
+1. **No location is reported from fewer than four stations.** An event and its report have a location exactly when four
+   or more stations contribute a reading. Those are at different sites, unless the event is older than that rule.
+2. **Each station contributes at most one reading, and a second look goes to a different analyst.** No code is listed
+   twice in an event, and only a station's latest look counts. No account has two looks at one station, or can claim
+   a station that it has answered for.
+3. **A station in the widest uncovered direction is offered first.** An analyst who takes a station gets an available
+   one, and no available one is in a wider uncovered arc. A station in a covered direction, or in none, is in no arc.
+
+### Also proved
+
+These hold whichever route changes the data:
+- The location is the best grid point for the settings and readings as they stand. So two events with the same
+  settings, and the same readings in the same order, have the same location and residuals.
+- A station waits for another look, is available and covers its direction exactly when this page says so. A reopened
+  one waits until it's answered, and no longer.
+- A station has at most one holder, and only they answer for it, or end their claim before it expires. Nobody holds two.
+- No event, station, answer or revision is ever removed. No answer or revision is rewritten, and no station moves.
+- Only a seismologist or an admin enters or revises an event, or adds or reopens a station. Each change of settings
+  adds one revision, with who made it, when, the old values and the old location, and nothing else adds one.
+
+These are proved of the functions that today's routes call:
+- An analyst who holds nothing is given a station whenever one is available. So an event isn't left without a location
+  on one analyst's "unreadable", or a reopened station kept from someone new. Claiming again doesn't extend a claim.
+- A holder's answer is accepted unless its arrival is in the future, and is stored as given, at that station alone.
+- A revision is accepted unless it would leave the layers out of order. A late station is accepted unless the event has
+  200, or one with that code or at that site. Any station that has a look can be reopened, and no other.
+- None of those three touches an answer, a claim or another event. An addition or a reopening changes just its own
+  station, and changes nothing if it's refused.
+- Through layers, the wave that's chosen is the earliest of those listed that reach the station, and a tie is direct.
+
+### Only tested
+
+- The geometry is tested against textbook formulas, anywhere on Earth. That covers distances, directions, the 10 metres,
+  `gap_deg`, and that no origin time fits a point better than the median does.
+- Listing the waves through layers, and timing them, is tested against a plain model in random crusts, to within 0.6 ms.
+- The order of stations within the widest arc, and the 30 minutes, are tested against a plain model of the queue. It
+  predicts every offer on two events at once, while they're revised, and their stations are added and reopened.
+- Tests show that reopening leads back to the right location after random mistyped positions and wrong answers.
+- The routes are tested for passing on what was sent, with its defaults and limits, and for refusing layers that are out
+  of order. So are the numbers and statuses in a report, the accounts, and what a repeated write gets. The 2,000 bytes
+  for a repeat are the store's own figure.
+- Simulations show that acknowledged writes survive crashes, power cuts and full disks, and that simultaneous writes and
+  claims don't collide.
+- This page's example, and its commands for backing up and restoring, are run on the built server.
+- So is the largest event, with 200 stations on 201 by 201 points. An answer or a revision takes about 0.1 s without
+  layers, 0.3 s with eight, and 0.5 s at the worst that was found. Adding or reopening a station takes under 0.05 s.
+
+### Where the proofs stop
+
 - An analyst is an account, so a person with two accounts counts as two analysts.
-- They take the geometry as given: directions and whether a station has one, distances, travel times and where
-  a grid point is.
-- The best fit needn't be where the quake was, and the readings that miss needn't be the wrong ones.
-- A point's misfit is measured from the median origin time. That no other time fits better is only tested.
+- The proofs take the geometry and the travel times as given. The best fit needn't be where the quake was.
 - They begin after a request is read and its sender is known, and end before the reply is written. So "accepted"
-  assumes that each field is within its limits. An arrival before 1900, say, has already been refused.
+  assumes that each field is within its limits.
 - They cover calls that return. A panic, or running out of time or memory, fails the request.
-- They trust the store's library, and start from an empty store. That the location is the best, and that a new
-  claim is in the widest arc, isn't checked again as the server runs. So if a later version locates events
-  differently, it has to relocate the stored ones.
+- They trust the store's library, and start from an empty store. The ten named rules in src/state.stet, and that a
+  station has one holder, are also checked on every write. That the location is the best, and that a new claim is in the
+  widest arc, isn't. So if a later version locates events differently, it has to relocate the stored ones.
 
-Checked on every write as well: the ten named rules in src/state.stet, and that a station has one holder.
-
-Only tested:
-- The geometry and the median, against textbook formulas. Offers and `gap_deg` are also checked against
-  stations that are put in known directions, or right above the quake, anywhere on Earth.
-- That times through layers are right. They're within 0.6 ms of a plain model's before they're rounded, in random
-  crusts, at any depth and out to the far side of the Earth.
-- That the 10 metres are measured rightly, anywhere on Earth, and that stations which are farther apart are accepted.
-- The order of stations within the widest arc, and the 30 minutes that a claim lasts. A plain model of the queue
-  predicts every offer, on two events at once, with networks that are rings, one-sided, in lines or of just
-  four or five stations, while the events are revised, and their stations are added and reopened.
-- That reopening leads back to the right location, after random mistyped positions and wrong answers.
-- That the routes pass on what was sent: an event's settings, with their defaults and limits, the order of its layers,
-  each field of a revision, a late station, which station to reopen, and an arrival.
-  Also that `was` has no field that stayed the same.
-- The numbers and statuses in a report, the JSON, and the accounts. Password resets are tried for every pair of
-  roles, and package.stet keeps a route from skipping the library's check that its caller's role is higher.
-- That acknowledged answers, revisions, additions and reopenings survive crashes, power cuts and full disks, and that
-  simultaneous ones and simultaneous claims don't collide.
-- What a repeated write gets, on each route and on both sides of 1 MiB. The 2,000 bytes are the store's own figure.
-- Backing up and restoring, by running the commands above on the built server.
-- The largest event, 200 stations on 201 by 201 points. An answer or a revision takes about 0.1 s without layers,
-  0.3 s with eight, and 0.5 s at the worst that was found. Adding or reopening a station searches nothing, and takes
-  under 0.05 s.
-
-NOTES.md has the smaller rules, and any open questions.
+NOTES.md has the smaller rules, and AGENTS.md is a guide to the code.

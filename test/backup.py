@@ -6,9 +6,8 @@ from pathlib import Path
 from urllib.error import HTTPError
 from urllib.request import urlopen
 
-from served import call, hire, launch, log_in, running
+from served import README, call, hire, launch, log_in, running
 
-README = (Path(__file__).resolve().parent.parent / "README.md").read_text()
 BACKUP = Path("backup.tar.gz")
 
 THE_FOUR = {"N": (46.4, -75), "E": (46, -74), "S": (45.4, -75), "W": (46, -75.8)}

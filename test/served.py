@@ -1,8 +1,10 @@
 """Starts the built server and calls it, for the scripts in this folder."""
 import json, os, subprocess, urllib.request
 from contextlib import contextmanager
+from pathlib import Path
 
 PASSWORD = "a long password"
+README = (Path(__file__).resolve().parent.parent / "README.md").read_text()
 
 
 def launch(**more):
